@@ -1,0 +1,84 @@
+// Turntables, and what turning them does to the floor.
+import ./ideal
+import ./geometry { Point, Steps, opposite }
+
+// The plan's size in feet. A circle's center is on a peg, and the pegs are a foot apart.
+pub const columns = 16
+pub const rows = 11
+pub const foot = 12
+pub const max_radius = 5
+
+// A circle, in feet. It always lies within the plan, so no floor is ever turned out of the house.
+pub data Circle { column: Int, row: Int, radius: Int }
+  where 1 <= radius <= max_radius
+    and radius <= column <= columns - radius
+    and radius <= row <= rows - radius
+
+pub fn Circle.center(self) -> Point { Point(@column * foot, @row * foot) }
+
+pub fn Circle.has(self, point: Point) -> Bool {
+  claim result == ideal.is_inside(self, ideal.place(point))
+
+  point.minus(@center()).is_within(@radius * foot)
+}
+
+pub data Turn { circle: Circle, steps: Steps }
+
+pub fn Turn.reversed(self) -> Turn { Turn { circle: @circle, steps: opposite(@steps) } }
+
+// Where this turn takes the bit of floor that's at a point.
+pub fn Turn.move(self, point: Point) -> Point {
+  claim ideal.place(result) == ideal.moved(self, ideal.place(point))
+
+  if not @circle.has(point) { return point }
+  point.minus(@circle.center()).turned(@steps).plus(@circle.center())
+}
+
+// Where a list of turns, made in order, takes the bit of floor that's at a point.
+pub fn carry(turns: [Turn], point: Point) -> Point {
+  claim ideal.place(result) == ideal.carried(turns, ideal.place(point))
+
+  var reached = point
+  for done, turn in turns {
+    invariant ideal.place(reached) == ideal.carried(turns[..done], ideal.place(point))
+
+    reached = turn.move(reached)
+  }
+
+  reached
+}
+
+// The same turns, last first, and each the other way.
+pub fn reversed(turns: [Turn]) -> List<Turn> {
+  claim ideal.is_reverse(result, turns)
+
+  turns.reversed().map(turn => turn.reversed())
+}
+
+pub proof fn moves_nothing_outside(turn: Turn, point: Point) {
+  claim if not turn.circle.has(point) { turn.move(point) == point }
+}
+
+// The center only spins where it stands.
+pub proof fn moves_everything_inside(turn: Turn, point: Point) {
+  require turn.steps != 0 and point != turn.circle.center()
+  claim if turn.circle.has(point) { turn.move(point) != point }
+}
+
+pub proof fn stays_in_its_circle(turn: Turn, point: Point) {
+  claim turn.circle.has(turn.move(point)) == turn.circle.has(point)
+
+  ideal.stays_inside(turn, ideal.place(point))
+}
+
+// The line between any two points of a turntable turns by the same angle, so nothing is bent.
+pub proof fn moves_in_one_piece(turn: Turn, a: Point, b: Point) {
+  require turn.circle.has(a) and turn.circle.has(b)
+  claim turn.move(a).minus(turn.move(b)) == a.minus(b).turned(turn.steps)
+}
+
+pub proof fn reversing_restores(turns: [Turn], point: Point) {
+  claim carry(reversed(turns), carry(turns, point)) == point
+
+  ideal.reversing_restores(turns, reversed(turns), ideal.place(point))
+}
