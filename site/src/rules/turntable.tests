@@ -1,4 +1,5 @@
 import math { tau }
+import ./samples { turn_at }
 
 type Column = Int where 1 <= it < columns
 type Row = Int where 1 <= it < rows
@@ -13,10 +14,6 @@ fn Drawn.turn(self) -> Turn {
     circle: Circle { column: @column, row: @row, radius: 1 + Int(@size) % room },
     steps: @steps,
   }
-}
-
-fn turn_at(column: Int, row: Int, radius: Int, steps: Steps) -> Turn {
-  Turn { circle: Circle { column, row, radius }, steps }
 }
 
 test "three steps take east to south, which is clockwise on the screen" {

@@ -1,0 +1,22 @@
+import ./samples { floor_with_rug, turn_at }
+
+test "a quarter turn takes a rug from east of the center to south of it" {
+  expect floor_with_rug(66, 56, 12, 8).after([turn_at(5, 5, 2, 3)]) == floor_with_rug(56, 66, 8, 12)
+}
+
+test "turns and then their reverse leave every cell as it was" {
+  plan = Plan.painted_by(point => Color(point.at_0 * 256 + point.at_90))
+  turns = [turn_at(5, 5, 5, 1), turn_at(11, 6, 5, 7), turn_at(8, 4, 4, 10), turn_at(7, 7, 3, 5)]
+  expect plan.after(turns) != plan
+  expect plan.after(turns + reversed(turns)) == plan
+}
+
+test "a visible difference takes a square foot of plainly different color" {
+  bare = floor_with_rug(0, 0, 0, 0)
+  expect bare.is_visibly_unlike(floor_with_rug(0, 0, 12, 12))
+  expect not bare.is_visibly_unlike(floor_with_rug(0, 0, 14, 10))
+  expect not bare.is_visibly_unlike(floor_with_rug(0, 0, 99, 99, color: Color(0xe0e0e0)))
+}
+
+expect cell_at(0.0, 0.0) == 0 and cell_at(191.9, 131.9) == cell_count - 1
+expect cell_at(-0.1, 5.0) is none and cell_at(192.0, 5.0) is none and cell_at(5.0, 132.0) is none

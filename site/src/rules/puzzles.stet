@@ -1,0 +1,62 @@
+// A puzzle is two plans, and the owner's turns that change the first into the second.
+import ./plans { Cell, Plan, cell_count }
+import ./turntable { Turn }
+
+// Only this file can make a Puzzle, so whatever the maker proposes has to get past
+// `Puzzle.checked`.
+pub type Puzzle {
+  pub readonly day: Plan,
+  pub readonly night: Plan,
+  pub readonly answer: List<Turn>,
+}
+  claim @night == @day.after(@answer)
+  claim @day.is_visibly_unlike(@night)
+  claim every index in 0..@answer.size {
+    @night.is_visibly_unlike(@day.after(without(@answer, index)))
+  }
+
+fn without(turns: [Turn], index: Int) -> List<Turn> { turns[..index] + turns[index + 1..] }
+
+// Discards the puzzle if its turns cancel out, or if it would look the same without one of them.
+// Later turns can move a difference but can't hide it, so each turn also shows when it's made.
+pub fn Puzzle.checked(day: Plan, answer: [Turn]) -> Puzzle? {
+  spec every_turn_shows = every index in 0..answer.size {
+    day.after(answer).is_visibly_unlike(day.after(without(answer, index)))
+  }
+
+  claim (result is not none) == (every_turn_shows and day.is_visibly_unlike(day.after(answer)))
+  claim if result is some(puzzle) { puzzle.day == day and puzzle.answer == answer }
+
+  night = day.after(answer)
+  if not day.is_visibly_unlike(night) { return none }
+  for index in 0..answer.size {
+    if not night.is_visibly_unlike(day.after(without(answer, index))) { return none }
+  }
+
+  Puzzle { day, night, answer }
+}
+
+// The player never has to guess at a turn that did nothing, since leaving one out never solves it.
+pub proof fn needs_every_turn(puzzle: Puzzle, index: Int) {
+  require 0 <= index < puzzle.answer.size
+  claim if puzzle.judge(without(puzzle.answer, index)) returns verdict { not verdict.is_solved() }
+}
+
+pub data Verdict { wrong_cells: List<Cell> }
+
+pub fn Verdict.is_solved(self) -> Bool { @wrong_cells.is_empty() }
+
+// This is rounded down, so that only a solved room gets 100.
+pub fn Verdict.percent_alike(self) -> Int {
+  claim (result == 100) == @is_solved()
+
+  (cell_count - @wrong_cells.size) * 100 / cell_count
+}
+
+// Any turns that make the room look like the second plan solve it, and not just the owner's.
+pub fn Puzzle.judge(self, turns: [Turn]) -> Verdict {
+  claim result.is_solved() == (@day.after(turns) == @night)
+  claim if turns == @answer { result.is_solved() }
+
+  Verdict { wrong_cells: @day.after(turns).differences(@night) }
+}

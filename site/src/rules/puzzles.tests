@@ -1,0 +1,38 @@
+import ./samples { floor_with_rug, turn_at }
+
+// The rug is a foot square, just east of the peg at (5, 5).
+const day = floor_with_rug(66, 54, 12, 12)
+const half = turn_at(5, 5, 2, 6)
+
+test "a puzzle whose turns all show is kept" {
+  puzzle = Puzzle.checked(day, [half, turn_at(3, 5, 2, 6)]) else panic("it was discarded")
+  expect puzzle.night == floor_with_rug(18, 54, 12, 12)
+}
+
+test "a turn of bare floor is discarded" {
+  expect Puzzle.checked(day, [half, turn_at(12, 5, 2, 3)]) is none
+}
+
+test "a turn that leaves a square rug as it was is discarded" {
+  expect Puzzle.checked(day, [turn_at(6, 5, 2, 3), half]) is none
+}
+
+test "a turn is judged by what's in its circle when it's made, and not by the first plan" {
+  beside = turn_at(7, 5, 2, 6)
+  expect Puzzle.checked(day, [beside]) is not none
+  expect Puzzle.checked(day, [half, beside]) is none
+}
+
+test "turns that cancel out are discarded, and so is having none" {
+  expect Puzzle.checked(day, [half, half]) is none
+  expect Puzzle.checked(day, []) is none
+}
+
+test "any turns that give the same picture solve it" {
+  puzzle = Puzzle.checked(day, [half]) else panic("it was discarded")
+  expect puzzle.judge([turn_at(5, 5, 3, 2), turn_at(5, 5, 3, 4)]).is_solved()
+  expect not puzzle.judge([turn_at(5, 5, 2, 5)]).is_solved()
+
+  // The rug's 36 cells are wrong where it is, and so are the 36 where it should be.
+  expect puzzle.judge([]).wrong_cells.size == 72 and puzzle.judge([]).percent_alike() == 98
+}
