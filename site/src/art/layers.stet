@@ -27,3 +27,8 @@ pub fn Layer.color_at(self, x: F64, y: F64) -> Color {
 
   @paving.color_at(x, y)
 }
+
+// The things that move or glow.
+pub fn Layer.machines(self) -> List<Thing> {
+  @things.filter(thing => thing.figure.marks.any(mark => mark.life != :still))
+}

@@ -5,6 +5,7 @@ import ../art/layers { Layer, Paving }
 import ../art/paints { Cloth, cloths, gold, plaster }
 import ../art/shapes { Figure, Thing, bar, box }
 import ../rules/colors { Color }
+import ../rules/geometry { Point }
 
 // The outer faces of the parlor's walls, in inches. Its south wall is the house's own. Each wall
 // is centered on a line of pegs, so that half a turn about one of those leaves the wall whole.
@@ -22,7 +23,7 @@ const floorboards = Paving {
   joints: Color(0xa87a45),
 }
 
-pub fn has(x: F64, y: F64) -> Bool { west <= x < east and y >= north }
+pub fn has(point: Point) -> Bool { west <= point.x() < east and point.y() >= north }
 
 pub fn furnish(edit rng: Rng) -> Layer {
   chosen = rng.sample(cloths, 2)

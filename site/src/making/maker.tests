@@ -1,0 +1,36 @@
+import ../art/shapes { Thing }
+import ../rules/plans { cell_count, middle_of }
+import ../rules/turntable { reversed }
+
+test "the same recipe gives the same room, and another seed gives another" {
+  expect make(Recipe { turn_count: 3, seed: 7 }) == make(Recipe { turn_count: 3, seed: 7 })
+  expect make(Recipe { turn_count: 3, seed: 7 }) != make(Recipe { turn_count: 3, seed: 8 })
+}
+
+test "every room has its number of turns, each shows as it's made, and reversing them restores it" {
+  recipe = Recipe { turn_count: each(1..=most_turns), seed: each(0, 1, 2, 99, 4_294_967_295) }
+  puzzle = make(recipe).puzzle
+  expect puzzle.answer.size == recipe.turn_count
+  for made in 0..puzzle.answer.size {
+    before = puzzle.day.after(puzzle.answer[..made])
+    expect before.is_visibly_unlike(puzzle.day.after(puzzle.answer[..made + 1]))
+  }
+
+  expect puzzle.day.after(puzzle.answer + reversed(puzzle.answer)) == puzzle.day
+}
+
+// The middles of the cells that a thing covers.
+fn footprint(thing: Thing) -> List<Point> {
+  List.filled_by(cell_count, middle_of)
+    .filter(point => thing.color_at(point.x(), point.y()) is not none)
+}
+
+test "the machines stand in the room after dark, and are wholly behind the walls by day" {
+  room = make(Recipe { turn_count: each(1..=most_turns), seed: each(0, 1, 2) })
+  way_back = reversed(room.puzzle.answer)
+  expect not room.workshop.machines().is_empty()
+  for machine in room.workshop.machines() {
+    expect footprint(machine).any(parlor.has)
+    expect not footprint(machine).any(point => parlor.has(carry(way_back, point)))
+  }
+}
