@@ -1,23 +1,20 @@
-import browser
-import random
-import ./drawing/brush
-import ./making/parlor
-
-fn draw(canvas: HTMLCanvasElement) {
-  pen = canvas.get_context("2d") else return
-  var rng = random.new(1)
-  pen.scale(6, 6)
-  brush.draw_layer(pen, parlor.furnish(edit rng))
-}
+import ./game
+import ./views/plan_canvas { PlanCanvas }
 
 view Page() {
-  <main>
-    <canvas
-      width="1152"
-      height="792"
-      role="img"
-      aria-label="The parlor"
-      on.mount={draw(element)}
-    ></canvas>
-  </main>
+  <div class="house dark">
+    <header class="masthead"><h1>"The Swiveling Room"</h1></header>
+    <main>
+      <div class="plans">
+        <figure>
+          <figcaption><h3>"For visitors"</h3></figcaption>
+          <PlanCanvas scene={game.day_scene} label="Your room"/>
+        </figure>
+        <figure>
+          <figcaption><h3>"After dark"</h3></figcaption>
+          <PlanCanvas scene={game.night_scene} label="The plan for after dark"/>
+        </figure>
+      </div>
+    </main>
+  </div>
 }

@@ -1,7 +1,11 @@
-import test_tabs { TestColor, open_tab, role }
+import test_tabs { open_tab }
+import ./helpers { color_at, night_plan, your_room }
+import ./rules/colors { Color }
 
-test "the fire is drawn in the middle of the north wall" with test_tabs {
+with test_tabs
+
+test "the fire burns in the parlor by day, and has been turned away after dark" {
   tab = open_tab("/")
-  expect tab.color_at(role(:img, "The parlor"), 576.0, 276.0)
-    == TestColor { r: 255, g: 224, b: 138, a: 255 }
+  expect color_at(tab, your_room(), 8, 3.85) == Color(0xffe08a)
+  expect color_at(tab, night_plan(), 8, 3.85).is_plainly_unlike(Color(0xffe08a))
 }

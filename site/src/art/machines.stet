@@ -128,8 +128,10 @@ fn lightning_coil() -> Figure {
 
 fn drafting_table() -> Figure {
   marks = [
-    box(0, 0, 18, 13, oak, corner: 1), box(0, 0, 15, 10, blueprint),
-    ring(-2.6, 0, 3.2, 0.4, ivory), ring(2.4, 0.6, 3.2, 0.4, ivory),
+    box(0, 0, 18, 13, oak, corner: 1),
+    box(0, 0, 15, 10, blueprint),
+    ring(-2.6, 0, 3.2, 0.4, ivory),
+    ring(2.4, 0.6, 3.2, 0.4, ivory),
     bar(-6, -3.9, 6, -3.9, 0.4, ivory),
     disc(6.6, 4.2, 1.4, candlelight).glowing(),
   ]

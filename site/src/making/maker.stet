@@ -16,7 +16,7 @@ pub type TurnCount = Int where 1 <= it <= most_turns
 pub data Recipe { turn_count: TurnCount, seed: u32 }
 
 // The parlor is whole by day, and the workshop is whole after dark.
-pub data Room { puzzle: Puzzle, parlor: Layer, workshop: Layer }
+pub data Room { recipe: Recipe, puzzle: Puzzle, parlor: Layer, workshop: Layer }
 
 // Keeps building rooms until one passes its checks.
 pub fn make(recipe: Recipe) -> Room {
@@ -29,7 +29,7 @@ pub fn make(recipe: Recipe) -> Room {
     puzzle = Puzzle.checked(day, turns) else continue
     if by_night.machines().size < 2 { continue }
     if turns.size > 1 and not order_matters(puzzle) { continue }
-    return Room { puzzle, parlor: by_day, workshop: by_night }
+    return Room { recipe, puzzle, parlor: by_day, workshop: by_night }
   }
 }
 

@@ -16,6 +16,11 @@ pub data Circle { column: Int, row: Int, radius: Int }
 
 pub fn Circle.center(self) -> Point { Point(@column * foot, @row * foot) }
 
+// Pegs are named as on a map, with a letter for the column and a number for the row.
+pub fn column_name(column: Int) -> Text { "ABCDEFGHIJKLMNO"[column - 1..column] }
+
+pub fn Circle.peg_name(self) -> Text { "{column_name(@column)}{@row}" }
+
 pub fn Circle.has(self, point: Point) -> Bool {
   claim result == ideal.is_inside(self, ideal.place(point))
 

@@ -1,0 +1,100 @@
+// Paints a room's floor, and turns circles of the picture.
+import browser
+import ../art/shapes { radians }
+import ../making/maker { Recipe, Room }
+import ../making/parlor
+import ../rules/turntable { Circle, Turn, columns, foot, reversed, rows }
+import ./brush { Pen, draw_layer, trace_circle }
+
+// Pictures are about twice the size that they're shown at, since each turn blurs them a little.
+pub const pixels_per_foot = 84
+pub const pixels_per_inch = F64(pixels_per_foot) / F64(foot)
+
+// A turn as it's drawn, which may be partway between two steps.
+pub data Swing { circle: Circle, steps: F64 }
+
+pub fn swings(turns: [Turn]) -> List<Swing> {
+  turns.map(turn => Swing { circle: turn.circle, steps: F64(turn.steps) })
+}
+
+// Canvases that aren't on the page. They're large, so one easel serves for every room.
+pub type Easel {
+  day: Pen,
+  night: Pen,
+  turned: Pen,
+  spare: Pen,
+
+  // What they show now, so that they're only painted again when that changes.
+  recipe: Recipe? = none,
+  turned_by: List<Swing>? = none,
+}
+
+pub fn Easel.new() -> Easel {
+  Easel { day: new_sheet(), night: new_sheet(), turned: new_sheet(), spare: new_sheet() }
+}
+
+fn new_sheet() -> Pen {
+  canvas =
+    document.create_element("canvas").as<HTMLCanvasElement>() else panic("that isn't a canvas")
+  canvas.width = columns * pixels_per_foot
+  canvas.height = rows * pixels_per_foot
+  canvas.get_context("2d") else panic("this browser can't draw on a canvas")
+}
+
+// The first plan is the workshop turned backward, with the parlor laid over it.
+fn Easel.paint_day(self, room: Room) {
+  @day.save()
+  @day.scale(pixels_per_inch, pixels_per_inch)
+  draw_layer(@day, room.workshop)
+  @day.restore()
+  for swing in swings(reversed(room.puzzle.answer)) { @turn(@day, swing) }
+
+  @day.save()
+  @day.scale(pixels_per_inch, pixels_per_inch)
+  @day.begin_path()
+  @day.rect(parlor.west, parlor.north, parlor.east - parlor.west, parlor.south - parlor.north)
+  @day.clip()
+  draw_layer(@day, room.parlor)
+  @day.restore()
+}
+
+// The picture of a room's first plan after these turns. It lasts until the next call.
+pub fn Easel.picture(edit self, room: Room, turns: [Swing]) -> HTMLCanvasElement {
+  answer = swings(room.puzzle.answer)
+  if @recipe != room.recipe {
+    @paint_day(room)
+    @paint_turned(@night, answer)
+    @recipe = room.recipe
+    @turned_by = none
+  }
+
+  if turns == answer { return @night.canvas }
+  if @turned_by != turns {
+    @paint_turned(@turned, turns)
+    @turned_by = turns
+  }
+
+  @turned.canvas
+}
+
+fn Easel.paint_turned(self, sheet: Pen, turns: [Swing]) {
+  sheet.draw_image(@day.canvas, 0, 0)
+  for swing in turns {
+    if swing.steps != 0.0 { @turn(sheet, swing) }
+  }
+}
+
+fn Easel.turn(self, sheet: Pen, swing: Swing) {
+  (x, y) = (swing.circle.column * pixels_per_foot, swing.circle.row * pixels_per_foot)
+  radius = swing.circle.radius * pixels_per_foot
+  (left, top, size) = (x - radius, y - radius, 2 * radius)
+  @spare.draw_image(sheet.canvas, left, top, size, size, left, top, size, size)
+
+  sheet.save()
+  trace_circle(sheet, F64(x), F64(y), F64(radius))
+  sheet.clip()
+  sheet.translate(x, y)
+  sheet.rotate(radians(swing.steps))
+  sheet.draw_image(@spare.canvas, left, top, size, size, -radius, -radius, size, size)
+  sheet.restore()
+}

@@ -1,0 +1,64 @@
+// Draws one of the two plans on its canvas.
+import browser
+import ../making/maker { Room }
+import ../rules/turntable { column_name, columns, foot, rows }
+import ./brush { Pen, plan_height, plan_width, stroke, trace_circle }
+import ./floors { Easel, Swing, pixels_per_foot, pixels_per_inch }
+import ./lighting
+
+// The house's outer wall frames the plan, and is this many inches thick.
+pub const frame = 6.0
+pub const canvas_width = (columns + 1) * pixels_per_foot
+pub const canvas_height = (rows + 1) * pixels_per_foot
+
+// All that a canvas shows of a room. It's drawn again whenever this changes.
+pub data Scene {
+  swings: List<Swing>,
+  darkness: F64 = 0.0,
+  power: F64 = 0.0,
+  seconds: F64 = 0.0,
+  has_pegs: Bool = true,
+}
+
+pub fn draw(pen: Pen, edit easel: Easel, room: Room, scene: Scene) {
+  pen.reset_transform()
+  pen.scale(pixels_per_inch, pixels_per_inch)
+  pen.translate(frame, frame)
+  draw_frame(pen)
+  pen.draw_image(easel.picture(room, scene.swings), 0, 0, plan_width, plan_height)
+  lighting.draw_shadows(pen, scene.darkness)
+  if scene.power > 0.0 {
+    lighting.draw_running(pen, room.workshop.machines(), scene.power, scene.seconds)
+  }
+
+  if scene.has_pegs { draw_pegs(pen) }
+}
+
+fn draw_frame(pen: Pen) {
+  pen.fill_style = "#1b1219"
+  pen.fill_rect(-frame, -frame, plan_width + 2.0 * frame, plan_height + 2.0 * frame)
+  pen.begin_path()
+  pen.rect(0, 0, plan_width, plan_height)
+  stroke(pen, "#8a6a33", 0.7)
+
+  pen.fill_style = "#cdb283"
+  pen.font = "4px Georgia, serif"
+  pen.text_align = :center
+  pen.text_baseline = :middle
+  for column in 1..columns {
+    pen.fill_text(column_name(column), column * foot, -frame / 2.0)
+  }
+
+  for row in 1..rows { pen.fill_text("{row}", -frame / 2.0, row * foot) }
+}
+
+fn draw_pegs(pen: Pen) {
+  pen.fill_style = "rgb(255 244 214 / 0.85)"
+  for row in 1..rows {
+    for column in 1..columns {
+      trace_circle(pen, F64(column * foot), F64(row * foot), 0.5)
+      stroke(pen, "rgb(20 10 10 / 0.6)", 0.5)
+      pen.fill()
+    }
+  }
+}

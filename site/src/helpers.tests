@@ -1,0 +1,20 @@
+// Steps and questions that the page tests share.
+import test_tabs { BrowserTab, role }
+import ./rules/colors { Color }
+
+pub fn your_room() -> Text { role(:img, "Your room") }
+
+pub fn night_plan() -> Text { role(:img, "The plan for after dark") }
+
+// Converts a place on the plan, in feet, to pixels on its canvas. That has a frame half a foot
+// wide.
+pub fn pixels(tab: BrowserTab, plan: Str, x: F64, y: F64) -> (F64, F64) {
+  scale = tab.bounding_box(plan).width / 17.0
+  ((x + 0.5) * scale, (y + 0.5) * scale)
+}
+
+pub fn color_at(tab: BrowserTab, plan: Str, x: F64, y: F64) -> Color {
+  (across, down) = pixels(tab, plan, x, y)
+  color = tab.color_at(plan, across, down)
+  Color { red: u8(color.r), green: u8(color.g), blue: u8(color.b) }
+}
