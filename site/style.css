@@ -83,6 +83,79 @@ h3 {
   }
 }
 
+.bench {
+  display: grid;
+  gap: 0.5rem;
+  min-width: 0;
+  margin-top: 0.75rem;
+  padding: 0.4rem 0.9rem 0.75rem;
+  border: 1px solid #4a3526;
+  border-radius: var(--radius);
+  background: var(--panel);
+
+  > header, .aids {
+    display: flex;
+    flex-wrap: wrap;
+    align-items: center;
+    justify-content: space-between;
+  }
+}
+
+.turns, .no-turns { min-height: 3.25rem }
+
+.no-turns {
+  display: grid;
+  place-items: center;
+  padding-inline: 0.75rem;
+  border: 1px dashed #4a3526;
+  border-radius: var(--radius);
+  color: var(--faded);
+  font-style: italic;
+}
+
+.turns li {
+  gap: 0;
+  padding: 0 0 0 0.1rem;
+  border: 1px solid #4a3526;
+  border-radius: var(--radius);
+  background: #2a1b24;
+
+  &:has([aria-pressed="true"]) { border-color: var(--brass); background: #3d2a22 }
+}
+
+button.turn {
+  display: grid;
+  grid-template-columns: auto 1fr;
+  align-items: center;
+  gap: 0 0.5rem;
+  padding: 0.35rem 0.7rem 0.35rem 0.2rem;
+  background: none;
+  line-height: 1.25;
+  text-align: start;
+
+  b {
+    grid-row: span 2;
+    width: 1.5rem;
+    border-radius: 50%;
+    background: var(--brass);
+    color: var(--panel);
+    line-height: 1.5rem;
+    text-align: center;
+  }
+
+  small { color: var(--faded); font-size: 0.8rem }
+}
+
+.controls {
+  display: flex;
+  flex-wrap: wrap;
+  align-items: center;
+  gap: 0.5rem 1.4rem;
+
+  [role="group"] { display: flex; align-items: center; gap: 0.25rem }
+  [role="group"] > span { margin-right: 0.25rem; color: var(--faded); font-size: 0.9rem }
+}
+
 @media (max-width: 44rem) {
   .house { padding-inline: 0.6rem }
   .plans { grid-template-columns: 1fr }

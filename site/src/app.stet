@@ -1,20 +1,46 @@
 import ./game
+import ./showing
+import ./views/bench { Controls, HistoryButtons, TurnList }
 import ./views/plan_canvas { PlanCanvas }
 
 view Page() {
   <div class="house dark">
     <header class="masthead"><h1>"The Swiveling Room"</h1></header>
     <main>
-      <div class="plans">
-        <figure>
-          <figcaption><h3>"For visitors"</h3></figcaption>
-          <PlanCanvas scene={game.day_scene} label="Your room"/>
-        </figure>
-        <figure>
-          <figcaption><h3>"After dark"</h3></figcaption>
-          <PlanCanvas scene={game.night_scene} label="The plan for after dark"/>
-        </figure>
-      </div>
+      <Plans/>
+      <Bench/>
     </main>
   </div>
+}
+
+view Plans() {
+  <div class="plans">
+    <figure>
+      <figcaption>
+        <h3>"For visitors"</h3>
+        <span class="likeness">"{game.verdict.percent_alike()}% alike"</span>
+      </figcaption>
+      <PlanCanvas scene={showing.your_room} label="Your room"/>
+    </figure>
+    <figure>
+      <figcaption>
+        <h3>"After dark"</h3>
+        <span class="par">
+          "The owner does it in {game.room.puzzle.answer.size.with_noun("turn", "turns")}"
+        </span>
+      </figcaption>
+      <PlanCanvas scene={showing.night_plan} label="The plan for after dark"/>
+    </figure>
+  </div>
+}
+
+view Bench() {
+  <section class="bench" aria-label="Your turns">
+    <header>
+      <h3>"Your turns"</h3>
+      <div class="aids"><HistoryButtons/></div>
+    </header>
+    <TurnList/>
+    <Controls/>
+  </section>
 }

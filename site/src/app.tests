@@ -1,11 +1,66 @@
-import test_tabs { open_tab }
-import ./helpers { color_at, night_plan, your_room }
+import test_tabs { css, open_tab, wait }
+import ./helpers { click_times, color_at, likeness, listed, night_plan, your_room }
 import ./rules/colors { Color }
 
 with test_tabs
 
+const fire = Color(0xffe08a)
+
 test "the fire burns in the parlor by day, and has been turned away after dark" {
   tab = open_tab("/")
-  expect color_at(tab, your_room(), 8, 3.85) == Color(0xffe08a)
-  expect color_at(tab, night_plan(), 8, 3.85).is_plainly_unlike(Color(0xffe08a))
+  expect color_at(tab, your_room(), 8, 3.85) == fire
+
+  // Half a turn about G3 puts it here, in the moonlight. The stone around it is more blue than red.
+  behind_wall = color_at(tab, night_plan(), 6, 2.15)
+  expect behind_wall.red > behind_wall.blue and behind_wall.red > 100
+  expect tab.is_visible("The owner does it in 1 turn")
+}
+
+test "the buttons alone can solve a room" {
+  tab = open_tab("/")
+  tab.click("New circle")
+  expect listed(tab) == ["1 H6, radius 3 not turned"]
+  click_times(tab, "Move up", 3)
+  expect tab.is_disabled("Move up") and tab.is_disabled("Make larger")
+  tab.click("Move left")
+  click_times(tab, "Turn counterclockwise", 5)
+  expect listed(tab) == ["1 G3, radius 3 150° counterclockwise"] and likeness(tab) != "100% alike"
+  tab.click("Turn counterclockwise")
+  expect listed(tab) == ["1 G3, radius 3 half a turn"] and likeness(tab) == "100% alike"
+}
+
+test "Undo and Redo take one change at a time, and Start over can be undone" {
+  tab = open_tab("/")
+  expect tab.is_disabled("Undo") and tab.is_disabled("Start over") and tab.is_disabled("Remove")
+  tab.click("New circle")
+  tab.click("Make smaller")
+  tab.click("Turn clockwise")
+  tab.click("Start over")
+  expect listed(tab) == []
+  click_times(tab, "Undo", 2)
+  expect listed(tab) == ["1 H6, radius 2 not turned"]
+  tab.click("Redo")
+  expect listed(tab) == ["1 H6, radius 2 30° clockwise"]
+  tab.click("Move down")
+  expect listed(tab) == ["1 H7, radius 2 30° clockwise"] and tab.is_disabled("Redo")
+}
+
+test "a turn can be chosen from the list, dragged to a new place, and removed" {
+  tab = open_tab("/")
+  tab.click("New circle")
+  tab.click("New circle")
+  tab.click("Move right")
+  tab.click(css(".turn", showing: "H6"))
+  tab.click("Turn clockwise")
+  tab.drag(css(".turn", showing: "I6"), css(".turn", showing: "H6"))
+  wait(1s)
+  expect listed(tab) == ["1 I6, radius 3 not turned", "2 H6, radius 3 30° clockwise"]
+  tab.click("Remove")
+  expect listed(tab) == ["1 I6, radius 3 not turned"] and tab.is_disabled("Turn clockwise")
+}
+
+test "the floor takes eight turntables and no more" {
+  tab = open_tab("/")
+  click_times(tab, "New circle", 8)
+  expect listed(tab).size == 8 and tab.is_disabled("New circle")
 }

@@ -1,5 +1,5 @@
 // Steps and questions that the page tests share.
-import test_tabs { BrowserTab, role }
+import test_tabs { BrowserTab, css, role }
 import ./rules/colors { Color }
 
 pub fn your_room() -> Text { role(:img, "Your room") }
@@ -17,4 +17,12 @@ pub fn color_at(tab: BrowserTab, plan: Str, x: F64, y: F64) -> Color {
   (across, down) = pixels(tab, plan, x, y)
   color = tab.color_at(plan, across, down)
   Color { red: u8(color.r), green: u8(color.g), blue: u8(color.b) }
+}
+
+pub fn listed(tab: BrowserTab) -> List<Text> { tab.texts(css(".turn")) }
+
+pub fn likeness(tab: BrowserTab) -> Text { tab.texts(css(".likeness")).join("") }
+
+pub fn click_times(tab: BrowserTab, button: Str, times: Int) {
+  for _ in 0..times { tab.click(button) }
 }

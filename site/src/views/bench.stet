@@ -1,0 +1,100 @@
+// The list of turns, and the buttons that change them.
+import icons { Icon }
+import extra/sortable { Sortable }
+import ../game
+import ../rules/attempts { Cut, Nudge }
+import ../words
+
+pub view TurnList() {
+  if game.attempt.cuts.is_empty() {
+    <p class="no-turns">"Your turntables will be listed here, in the order that they turn."</p>
+  } else {
+    <Sortable
+      class="turns"
+      items={game.attempt.cuts}
+      id={cut => cut.id}
+      name={cut => words.circle(cut.turn.circle)}
+      label="Your turns, in order"
+      flow={:across}
+      on.move={game.reorder(value)}
+    >
+      view row(cut) { <TurnCard cut={cut}/> }
+    </Sortable>
+  }
+}
+
+view TurnCard(cut: Cut) {
+  live place = game.attempt.cuts.find_where(other => other.id == cut.id) else 0
+
+  <button
+    class="plain turn"
+    aria-pressed={game.attempt.chosen == cut.id}
+    on.click={game.choose(cut.id)}
+  >
+    <b>"{@place + 1}"</b>
+    <span>" {words.circle(cut.turn.circle)} "</span>
+    <small>{words.angle(cut.turn.steps)}</small>
+  </button>
+}
+
+pub table nudge_label(nudge: Nudge) -> Str {
+  :counterclockwise => "Turn counterclockwise"
+  :clockwise        => "Turn clockwise"
+  :smaller          => "Make smaller"
+  :larger           => "Make larger"
+  :left             => "Move left"
+  :up               => "Move up"
+  :down             => "Move down"
+  :right            => "Move right"
+}
+
+view NudgeButton(nudge: Nudge, children: view()) {
+  <button
+    class="icon"
+    aria-label={nudge_label(nudge)}
+    disabled={not game.can_nudge(nudge)}
+    on.click={game.nudge_chosen(nudge)}
+  >
+    children()
+  </button>
+}
+
+pub view Controls() {
+  <div class="controls">
+    <button disabled={game.attempt.is_full()} on.click={game.cut_in_middle()}>
+      <Icon name={icons.circle_dashed}/>"New circle"
+    </button>
+    <div role="group" aria-label="Turn">
+      <span aria-hidden="true">"Turn"</span>
+      <NudgeButton nudge={:counterclockwise}><Icon name={icons.rotate_ccw}/></NudgeButton>
+      <NudgeButton nudge={:clockwise}><Icon name={icons.rotate_cw}/></NudgeButton>
+    </div>
+    <div role="group" aria-label="Size">
+      <span aria-hidden="true">"Size"</span>
+      <NudgeButton nudge={:smaller}><Icon name={icons.minus}/></NudgeButton>
+      <NudgeButton nudge={:larger}><Icon name={icons.plus}/></NudgeButton>
+    </div>
+    <div role="group" aria-label="Move">
+      <span aria-hidden="true">"Move"</span>
+      <NudgeButton nudge={:left}><Icon name={icons.arrow_left}/></NudgeButton>
+      <NudgeButton nudge={:up}><Icon name={icons.arrow_up}/></NudgeButton>
+      <NudgeButton nudge={:down}><Icon name={icons.arrow_down}/></NudgeButton>
+      <NudgeButton nudge={:right}><Icon name={icons.arrow_right}/></NudgeButton>
+    </div>
+    <button disabled={game.attempt.chosen is none} on.click={game.remove_chosen()}>
+      <Icon name={icons.trash_2}/>"Remove"
+    </button>
+  </div>
+}
+
+pub view HistoryButtons() {
+  <button class="ghost small" disabled={not game.history.can_undo()} on.click={game.go_back()}>
+    <Icon name={icons.undo_2}/>"Undo"
+  </button>
+  <button class="ghost small" disabled={not game.history.can_redo()} on.click={game.go_forward()}>
+    <Icon name={icons.redo_2}/>"Redo"
+  </button>
+  <button class="ghost small" disabled={game.attempt.cuts.is_empty()} on.click={game.start_over()}>
+    "Start over"
+  </button>
+}

@@ -1,0 +1,15 @@
+// How the page words a turn.
+import ./rules/attempts { shorter_way }
+import ./rules/geometry { Steps, half_turn }
+import ./rules/turntable { Circle }
+
+pub fn circle(it: Circle) -> Text { "{it.peg_name()}, radius {it.radius}" }
+
+pub fn angle(steps: Steps) -> Text {
+  if steps == 0 { return "not turned" }
+  if steps == half_turn { return "half a turn" }
+  "{shorter_way(steps).abs() * 30}° {if steps < half_turn { "clockwise" } else { "counterclockwise" }}"
+}
+
+expect angle(1) == "30° clockwise" and angle(7) == "150° counterclockwise"
+expect circle(Circle { column: 15, row: 10, radius: 1 }) == "O10, radius 1"
