@@ -80,6 +80,13 @@ h3 {
     height: auto;
     border-radius: 4px;
     box-shadow: 0 0 0 1px #4a3526, 0 10px 30px #0009;
+    cursor: crosshair;
+    touch-action: none;
+    user-select: none;
+
+    &.turning { cursor: grab }
+    &.turning:active { cursor: grabbing }
+    &.moving { cursor: move }
   }
 }
 

@@ -20,7 +20,7 @@ view Plans() {
         <h3>"For visitors"</h3>
         <span class="likeness">"{game.verdict.percent_alike()}% alike"</span>
       </figcaption>
-      <PlanCanvas scene={showing.your_room} label="Your room"/>
+      <PlanCanvas side={:yours} scene={showing.your_room} label="Your room"/>
     </figure>
     <figure>
       <figcaption>
@@ -29,7 +29,7 @@ view Plans() {
           "The owner does it in {game.room.puzzle.answer.size.with_noun("turn", "turns")}"
         </span>
       </figcaption>
-      <PlanCanvas scene={showing.night_plan} label="The plan for after dark"/>
+      <PlanCanvas side={:owners} scene={showing.night_plan} label="The plan for after dark"/>
     </figure>
   </div>
 }

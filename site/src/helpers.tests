@@ -26,3 +26,20 @@ pub fn likeness(tab: BrowserTab) -> Text { tab.texts(css(".likeness")).join("") 
 pub fn click_times(tab: BrowserTab, button: Str, times: Int) {
   for _ in 0..times { tab.click(button) }
 }
+
+pub fn point_at(tab: BrowserTab, plan: Str, spot: (F64, F64)) {
+  (across, down) = pixels(tab, plan, spot.0, spot.1)
+  tab.point_at(plan, across, down)
+}
+
+// Drags the mouse, and leaves its button down.
+pub fn hold(tab: BrowserTab, plan: Str, from: (F64, F64), to: (F64, F64)) {
+  point_at(tab, plan, from)
+  tab.pointer_down()
+  point_at(tab, plan, to)
+}
+
+pub fn drag(tab: BrowserTab, plan: Str, from: (F64, F64), to: (F64, F64)) {
+  hold(tab, plan, from, to)
+  tab.pointer_up()
+}

@@ -1,15 +1,23 @@
 // Draws one of the two plans on its canvas.
 import browser
 import ../making/maker { Room }
+import ../rules/gestures { Spot }
 import ../rules/turntable { column_name, columns, foot, rows }
 import ./brush { Pen, plan_height, plan_width, stroke, trace_circle }
 import ./floors { Easel, Swing, pixels_per_foot, pixels_per_inch }
 import ./lighting
+import ./markings { Marking }
 
 // The house's outer wall frames the plan, and is this many inches thick.
-pub const frame = 6.0
+const frame = 6.0
 pub const canvas_width = (columns + 1) * pixels_per_foot
 pub const canvas_height = (rows + 1) * pixels_per_foot
+
+// Takes a place on the canvas, as shares of its width and height.
+pub fn spot_at(across: F64, down: F64) -> Spot {
+  margin = frame / F64(foot)
+  Spot { x: across * F64(columns + 1) - margin, y: down * F64(rows + 1) - margin }
+}
 
 // All that a canvas shows of a room. It's drawn again whenever this changes.
 pub data Scene {
@@ -18,6 +26,7 @@ pub data Scene {
   power: F64 = 0.0,
   seconds: F64 = 0.0,
   has_pegs: Bool = true,
+  markings: List<Marking> = [],
 }
 
 pub fn draw(pen: Pen, edit easel: Easel, room: Room, scene: Scene) {
@@ -32,6 +41,7 @@ pub fn draw(pen: Pen, edit easel: Easel, room: Room, scene: Scene) {
   }
 
   if scene.has_pegs { draw_pegs(pen) }
+  for marking in scene.markings { markings.draw(pen, marking) }
 }
 
 fn draw_frame(pen: Pen) {

@@ -2,16 +2,17 @@
 import icons { Icon }
 import extra/sortable { Sortable }
 import ../game
+import ../pointing
 import ../rules/attempts { Cut, Nudge }
 import ../words
 
 pub view TurnList() {
-  if game.attempt.cuts.is_empty() {
+  if pointing.preview.cuts.is_empty() {
     <p class="no-turns">"Your turntables will be listed here, in the order that they turn."</p>
   } else {
     <Sortable
       class="turns"
-      items={game.attempt.cuts}
+      items={pointing.preview.cuts}
       id={cut => cut.id}
       name={cut => words.circle(cut.turn.circle)}
       label="Your turns, in order"
@@ -24,11 +25,11 @@ pub view TurnList() {
 }
 
 view TurnCard(cut: Cut) {
-  live place = game.attempt.cuts.find_where(other => other.id == cut.id) else 0
+  live place = pointing.preview.cuts.find_where(other => other.id == cut.id) else 0
 
   <button
     class="plain turn"
-    aria-pressed={game.attempt.chosen == cut.id}
+    aria-pressed={pointing.preview.chosen == cut.id}
     on.click={game.choose(cut.id)}
   >
     <b>"{@place + 1}"</b>

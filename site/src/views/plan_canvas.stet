@@ -2,10 +2,16 @@ import browser
 import ../drawing/floors { Easel }
 import ../drawing/scenes { Scene, canvas_height, canvas_width }
 import ../game
+import ../pointing { Side }
+import ../rules/gestures { Spot }
 
 var easel = Easel()
 
-pub view PlanCanvas(scene: Scene, label: Str) {
+fn spot_of(event: PointerEvent) -> Spot {
+  scenes.spot_at(event.x / event.width, event.y / event.height)
+}
+
+pub view PlanCanvas(side: Side, scene: Scene, label: Str) {
   var pen: CanvasRenderingContext2D? = none
 
   task paint {
@@ -19,6 +25,13 @@ pub view PlanCanvas(scene: Scene, label: Str) {
     height={canvas_height}
     role="img"
     aria-label={label}
+    class.turning={pointing.grip is some(:turning(_))}
+    class.moving={pointing.grip is some(:moving(_))}
+    on.pointerdown={if event.button == 0 { pointing.begin(event.id, side, spot_of(event)) }}
+    on.pointermove={pointing.follow(event.id, side, spot_of(event))}
+    on.pointerup={pointing.lift(event.id)}
+    on.pointercancel={pointing.cancel()}
+    on.pointerleave={pointing.leave()}
     on.mount={@pen = element.get_context("2d")}
   ></canvas>
 }

@@ -1,0 +1,64 @@
+// The mouse, pen or finger that's on one of the plans.
+import ./game
+import ./rules/attempts { Attempt }
+import ./rules/gestures { Drag, Grip, Spot, grip_at }
+
+pub type Side = yours | owners
+
+// A press is dropped if the attempt changes beneath it, as by Undo.
+data Press { pointer: Int, drag: Drag, began_with: Attempt }
+
+var press: Press? = none
+var hover: (Side, Spot)? = none
+
+pub live drag = if @press is some(held) and held.began_with == game.attempt {
+  some(held.drag)
+} else {
+  none
+}
+
+// The attempt as it would be if the pointer were lifted now.
+pub live preview = if @drag is some(drag) and not drag.is_tap {
+  drag.outcome(game.attempt)
+} else {
+  game.attempt
+}
+
+// What a press would do where the pointer is, or what it's doing.
+pub live grip = @drag?.grip else @hover.map(((side, spot)) => grip_on(side, spot))
+
+pub live aimed_peg = if @grip == :cutting {
+  (@drag?.from else @hover?.1)?.nearest_peg()
+} else {
+  none
+}
+
+// The owner's plan has no handles, but a circle can be traced on it.
+fn grip_on(side: Side, spot: Spot) -> Grip {
+  grip_at(spot, if side == :yours { game.attempt.chosen_cut() } else { none })
+}
+
+pub fn begin(pointer: Int, side: Side, spot: Spot) {
+  if @drag is not none and @press?.pointer != pointer { return }
+  @press = Press {
+    pointer,
+    drag: Drag { grip: grip_on(side, spot), from: spot, to: spot },
+    began_with: game.attempt,
+  }
+}
+
+pub fn follow(pointer: Int, side: Side, spot: Spot) {
+  @hover = (side, spot)
+  if edit @press is some(held) and held.pointer == pointer { held.drag.follow(spot) }
+}
+
+pub fn lift(pointer: Int) {
+  if @press?.pointer != pointer { return }
+  finished = copy @drag
+  @press = none
+  if finished is some(done) { game.commit(done.outcome(game.attempt)) }
+}
+
+pub fn cancel() { @press = none }
+
+pub fn leave() { @hover = none }

@@ -1,0 +1,111 @@
+// What a press and a drag on a plan mean. A drag never changes the attempt that it's given. It only
+// says what the attempt would become, so one that's interrupted leaves nothing to clean up.
+import math { tau }
+import ./attempts { Attempt, Cut, largest_radius }
+import ./geometry { steps_around }
+import ./turntable { Circle, Turn, columns, rows }
+
+// All of these are in feet.
+const tap_reach = 0.25
+const pin_reach = 0.5
+const handle_reach = 0.8
+const rim_reach = 0.28
+
+// A place on the plan, in feet.
+pub data Spot { x: F64, y: F64 }
+
+fn Spot.distance_to(self, other: Spot) -> F64 { (@x - other.x).hypot(@y - other.y) }
+
+// The direction from a center to this spot, in steps clockwise from north.
+fn Spot.bearing_from(self, center: Spot) -> F64 {
+  (@x - center.x).atan2(center.y - @y) / tau * F64(steps_around)
+}
+
+// The nearest peg that's at least `margin` feet from the edges.
+pub fn Spot.nearest_peg(self, margin: Int = 1) -> (Int, Int) {
+  (
+    @x.round().to_int_clamped(margin, columns - margin),
+    @y.round().to_int_clamped(margin, rows - margin),
+  )
+}
+
+fn center_of(circle: Circle) -> Spot { Spot { x: F64(circle.column), y: F64(circle.row) } }
+
+// A turntable's handle starts at the top of its rim, and goes round with it.
+pub fn handle_of(circle: Circle, steps: F64) -> Spot {
+  angle = steps * tau / F64(steps_around)
+  reach = F64(circle.radius)
+  Spot { x: F64(circle.column) + reach * angle.sin(), y: F64(circle.row) - reach * angle.cos() }
+}
+
+pub type Grip = cutting | turning(Turn) | moving(Turn)
+
+// Only the chosen turntable can be gripped, so that new circles can start inside the others.
+pub fn grip_at(spot: Spot, chosen: Cut?) -> Grip {
+  turn = chosen?.turn else return :cutting
+  from_center = spot.distance_to(center_of(turn.circle))
+  past_rim = from_center - F64(turn.circle.radius)
+  if from_center < pin_reach { return :moving(turn) }
+  if spot.distance_to(handle_of(turn.circle, F64(turn.steps))) < handle_reach {
+    return :turning(turn)
+  }
+
+  // A circle that has just been cut is waiting to be turned, so any part of it will do.
+  if past_rim.abs() < rim_reach or (turn.steps == 0 and past_rim < 0.0) { return :turning(turn) }
+  :cutting
+}
+
+pub data Drag { grip: Grip, from: Spot, to: Spot, is_tap: Bool = true }
+
+pub fn Drag.follow(edit self, spot: Spot) {
+  @to = spot
+  if spot.distance_to(@from) > tap_reach { @is_tap = false }
+}
+
+// What the attempt becomes if the pointer is lifted now.
+pub fn Drag.outcome(self, take attempt: Attempt) -> Attempt {
+  if @is_tap {
+    if @grip == :cutting { attempt.chosen = cut_under(@from, attempt.cuts)?.id }
+    return attempt
+  }
+
+  match @grip {
+    :cutting => if @new_circle() is some(circle) { attempt.add(Turn { circle, steps: 0 }) }
+    :turning(turn) => {
+      steps = (turn.steps + @sweep(turn).round().to_int_clamped()).floor_mod(steps_around)
+      attempt.set_chosen_turn(Turn { ..turn, steps })
+    }
+    :moving(turn) => {
+      (column, row) = @to.nearest_peg(margin: turn.circle.radius)
+      attempt.set_chosen_turn(Turn { ..turn, circle: Circle { ..turn.circle, column, row } })
+    }
+  }
+
+  attempt
+}
+
+// How far past its nearest step the turntable is being held.
+pub fn Drag.slack(self) -> F64 {
+  if not @is_tap and @grip is :turning(turn) { @sweep(turn) - @sweep(turn).round() } else { 0.0 }
+}
+
+fn Drag.sweep(self, turn: Turn) -> F64 {
+  @to.bearing_from(center_of(turn.circle)) - @from.bearing_from(center_of(turn.circle))
+}
+
+// There's no circle while the pointer is back at its peg, which is a way to think better of it.
+fn Drag.new_circle(self) -> Circle? {
+  (column, row) = @from.nearest_peg()
+  reach = @to.distance_to(Spot { x: F64(column), y: F64(row) })
+  if reach < 0.75 { return none }
+  Circle { column, row, radius: reach.round().to_int_clamped(1, largest_radius(column, row)) }
+}
+
+// Of the turntables at a spot, the one whose center is nearest.
+fn cut_under(spot: Spot, cuts: [Cut]) -> Cut? {
+  cuts
+    .filter(
+      cut => spot.distance_to(center_of(cut.turn.circle)) < F64(cut.turn.circle.radius) + rim_reach
+    )
+    .min_by(cut => spot.distance_to(center_of(cut.turn.circle)).ordered_bits())
+}
