@@ -11,6 +11,7 @@
   --old-brass: #8a6a33;
   --parchment: #f1e4c8;
   --faded: #bfae92;
+  --edge: #4a3526;
   --panel: #1b1219;
 }
 
@@ -79,7 +80,7 @@ h3 {
     width: 100%;
     height: auto;
     border-radius: 4px;
-    box-shadow: 0 0 0 1px #4a3526, 0 10px 30px #0009;
+    box-shadow: 0 0 0 1px var(--edge), 0 10px 30px #0009;
     cursor: crosshair;
     touch-action: none;
     user-select: none;
@@ -87,16 +88,27 @@ h3 {
     &.turning { cursor: grab }
     &.turning:active { cursor: grabbing }
     &.moving { cursor: move }
+    &.finished { cursor: auto; touch-action: auto }
   }
 }
+
+.guidance {
+  padding-block: 0.55rem;
+  font-size: 1.05rem;
+  text-align: center;
+
+  &.solved { color: var(--brass) }
+}
+
+.below { display: grid; grid-template-columns: 1fr 9.5rem; gap: 0.75rem }
 
 .bench {
   display: grid;
   gap: 0.5rem;
   min-width: 0;
-  margin-top: 0.75rem;
+  align-content: space-between;
   padding: 0.4rem 0.9rem 0.75rem;
-  border: 1px solid #4a3526;
+  border: 1px solid var(--edge);
   border-radius: var(--radius);
   background: var(--panel);
 
@@ -114,7 +126,7 @@ h3 {
   display: grid;
   place-items: center;
   padding-inline: 0.75rem;
-  border: 1px dashed #4a3526;
+  border: 1px dashed var(--edge);
   border-radius: var(--radius);
   color: var(--faded);
   font-style: italic;
@@ -123,7 +135,7 @@ h3 {
 .turns li {
   gap: 0;
   padding: 0 0 0 0.1rem;
-  border: 1px solid #4a3526;
+  border: 1px solid var(--edge);
   border-radius: var(--radius);
   background: #2a1b24;
 
@@ -165,5 +177,5 @@ button.turn {
 
 @media (max-width: 44rem) {
   .house { padding-inline: 0.6rem }
-  .plans { grid-template-columns: 1fr }
+  .plans, .below { grid-template-columns: 1fr }
 }

@@ -1,6 +1,8 @@
 import ./game
 import ./showing
 import ./views/bench { Controls, HistoryButtons, TurnList }
+import ./views/candlestick { Candlestick }
+import ./views/guidance { Guidance }
 import ./views/plan_canvas { PlanCanvas }
 
 view Page() {
@@ -8,7 +10,11 @@ view Page() {
     <header class="masthead"><h1>"The Swiveling Room"</h1></header>
     <main>
       <Plans/>
-      <Bench/>
+      <Guidance/>
+      <div class="below">
+        <Bench/>
+        <Candlestick/>
+      </div>
     </main>
   </div>
 }
@@ -41,6 +47,6 @@ view Bench() {
       <div class="aids"><HistoryButtons/></div>
     </header>
     <TurnList/>
-    <Controls/>
+    if not game.is_solved { <Controls/> }
   </section>
 }

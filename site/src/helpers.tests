@@ -43,3 +43,20 @@ pub fn drag(tab: BrowserTab, plan: Str, from: (F64, F64), to: (F64, F64)) {
   hold(tab, plan, from, to)
   tab.pointer_up()
 }
+
+pub fn advice(tab: BrowserTab) -> Text { tab.texts(css(".guidance")).join("") }
+
+// The colors at 176 places, one in each square foot of a plan.
+pub fn survey(tab: BrowserTab, plan: Str) -> List<Color> {
+  scale = tab.bounding_box(plan).width / 17.0
+  List.filled_by(16 * 11, square => {
+    color = tab.color_at(plan, (F64(square % 16) + 1.1) * scale, (F64(square / 16) + 0.9) * scale)
+    Color { red: u8(color.r), green: u8(color.g), blue: u8(color.b) }
+  })
+}
+
+// The first room is half a turn about G3.
+pub fn solve_first_room(tab: BrowserTab) {
+  drag(tab, your_room(), (7.0, 3.0), (10.0, 3.0))
+  drag(tab, your_room(), (7.0, 0.0), (7.0, 6.0))
+}

@@ -39,6 +39,7 @@ fn grip_on(side: Side, spot: Spot) -> Grip {
 }
 
 pub fn begin(pointer: Int, side: Side, spot: Spot) {
+  if game.is_solved { return }
   if @drag is not none and @press?.pointer != pointer { return }
   @press = Press {
     pointer,

@@ -1,26 +1,37 @@
 // What each of the two canvases shows.
+import ./animation
 import ./drawing/floors { Swing, swings }
 import ./drawing/markings { Marking }
 import ./drawing/scenes { Scene }
 import ./game
 import ./pointing
-import ./rules/attempts { Cut }
 
 pub live your_room = Scene {
-  swings: pointing.preview.cuts.map(swing_of),
-  markings: tools() + aim(),
+  swings: List.filled_by(pointing.preview.cuts.size, swing_at),
+  darkness: animation.state.darkness,
+  power: if animation.is_workshop { animation.state.power } else { 0.0 },
+  seconds: animation.seconds,
+  has_pegs: not game.is_solved,
+  markings: if game.is_solved { [] } else { tools() + aim() },
 }
 
 pub live night_plan = Scene {
   swings: swings(game.room.puzzle.answer),
   darkness: 1,
   power: 1,
-  markings: chosen_outline() + aim(),
+  has_pegs: not game.is_solved,
+  markings: if game.is_solved { [] } else { chosen_outline() + aim() },
 }
 
-fn swing_of(cut: Cut) -> Swing {
-  slack = if cut.id == pointing.preview.chosen { pointing.drag?.slack() else 0.0 } else { 0.0 }
-  Swing { circle: cut.turn.circle, steps: F64(cut.turn.steps) + slack }
+fn swing_at(index: Int) -> Swing {
+  cut = pointing.preview.cuts[index]
+  steps = if game.is_solved and animation.state.unwound > 0.0 {
+    animation.state.swiveled(index, game.turns.size, cut.turn.steps)
+  } else {
+    animation.state.angles.get(cut.id) else F64(cut.turn.steps)
+  }
+
+  Swing { circle: cut.turn.circle, steps }
 }
 
 // The chosen turntable comes last, so that nothing covers its handle or its pin.
@@ -29,7 +40,7 @@ fn tools() -> List<Marking> {
   for index, cut in pointing.preview.cuts {
     number = Marking.number(cut.turn.circle, index + 1)
     if cut.id == pointing.preview.chosen {
-      chosen = [:dial(swing_of(cut)), number]
+      chosen = [:dial(swing_at(index)), number]
     } else {
       others += [:outline(cut.turn.circle), number]
     }

@@ -25,6 +25,7 @@ pub view PlanCanvas(side: Side, scene: Scene, label: Str) {
     height={canvas_height}
     role="img"
     aria-label={label}
+    class.finished={game.is_solved}
     class.turning={pointing.grip is some(:turning(_))}
     class.moving={pointing.grip is some(:moving(_))}
     on.pointerdown={if event.button == 0 { pointing.begin(event.id, side, spot_of(event)) }}

@@ -1,0 +1,74 @@
+import test_tabs { BrowserTab, open_blank_tab, open_tab, wait }
+import ./helpers { advice, color_at, drag, listed, night_plan, solve_first_room, survey, your_room }
+import ./rules/colors { Color }
+
+with test_tabs
+
+const pull = "Pull the candlestick"
+
+// The machines stand still for those who ask for less motion, so the pictures can be compared.
+fn open_still() -> BrowserTab {
+  tab = open_blank_tab()
+  tab.set_reduced_motion(true)
+  tab.visit("/")
+  tab.set_frame_rate(10)
+  tab
+}
+
+test "the solved room is the second plan, and the candlestick swivels it to the first and back" {
+  tab = open_still()
+  parlor = survey(tab, your_room())
+  expect tab.is_disabled("Stuck until the plans match")
+  solve_first_room(tab)
+  wait(2s)
+  workshop = survey(tab, night_plan())
+  expect survey(tab, your_room()) == workshop and workshop != parlor
+  expect advice(tab) == "Solved in 1 turn! Now pull the candlestick to hide the workshop."
+
+  tab.click(pull)
+  wait(2s)
+  expect survey(tab, your_room()) == parlor
+  expect advice(tab) == "Just an innocent parlor. Pull again once the visitors have gone."
+
+  tab.click(pull)
+  wait(3s)
+  expect survey(tab, your_room()) == workshop
+}
+
+test "a second pull in the middle of a swivel brings the workshop back" {
+  tab = open_still()
+  solve_first_room(tab)
+  wait(2s)
+  tab.click(pull)
+  wait(600ms)
+  expect survey(tab, your_room()) != survey(tab, night_plan())
+  tab.click(pull)
+  wait(2s)
+  expect survey(tab, your_room()) == survey(tab, night_plan())
+}
+
+test "a solved room can't be cut, but Undo reopens it even in the middle of a swivel" {
+  tab = open_still()
+  solve_first_room(tab)
+  drag(tab, your_room(), (11.0, 8.0), (13.0, 8.0))
+  expect listed(tab) == ["1 G3, radius 3 half a turn"]
+  tab.click(pull)
+  wait(500ms)
+  tab.click("Undo")
+  wait(2s)
+  expect color_at(tab, your_room(), 8, 3.85) == Color(0xffe08a)
+  expect advice(tab) == "Now drag the brass handle round to turn it."
+  tab.click("Redo")
+  wait(2s)
+  expect survey(tab, your_room()) == survey(tab, night_plan())
+}
+
+test "the machines move once the room is solved" {
+  tab = open_tab("/")
+  tab.set_frame_rate(10)
+  solve_first_room(tab)
+  wait(2s)
+  before = survey(tab, your_room())
+  wait(400ms)
+  expect survey(tab, your_room()) != before
+}

@@ -1,0 +1,28 @@
+fn goal_of(angles: [F64], is_solved: Bool) -> Goal {
+  Goal { angles: Map.of(List.filled_by(angles.size, id => id), id => (id, angles[id])), is_solved }
+}
+
+test "a turntable goes the shorter way round, and comes to rest exactly" {
+  var motion = Motion { angles: goal_of([0.0], false).angles }
+  goal = goal_of([11.0], false)
+  motion.advance(goal, 0.02)
+  expect 11.0 < motion.angles[0] < 12.0 and not motion.is_settled(goal)
+  for _ in 0..30 { motion.advance(goal, 0.02) }
+  expect motion.angles[0] == 11.0 and motion.is_settled(goal)
+}
+
+test "unwinding undoes the last turn first, and ends with none of them made" {
+  goal = goal_of([4.0, 10.0], true)
+  var motion = Motion { is_unwinding: true }
+  motion.advance(goal, seconds_per_turn / 2.0)
+  expect motion.swiveled(0, 2, 4) == 4.0 and motion.swiveled(1, 2, 10) == -1.0
+  motion.advance(goal, seconds_per_turn * 2.0)
+  expect motion.swiveled(0, 2, 4) == 0.0 and motion.swiveled(1, 2, 10) == 0.0
+  expect motion.darkness == 0.0 and motion.is_settled(goal)
+}
+
+test "a room that's no longer solved stops swiveling" {
+  var motion = Motion { unwound: 0.5, is_unwinding: true }
+  motion.advance(goal_of([], false), 0.02)
+  expect motion == Motion {}
+}

@@ -1,0 +1,39 @@
+// A sentence on what to do next.
+import ../animation
+import ../game
+import ../rules/attempts { most_cuts }
+
+pub view Guidance() {
+  <p class="guidance" class.solved={game.is_solved} role="status">{advice()}</p>
+}
+
+fn advice() -> Text {
+  if game.is_solved { return congratulations() }
+  if game.attempt.cuts.is_empty() {
+    return "Press a peg and drag outward to cut a circle. You can trace one on either plan."
+  }
+
+  chosen = game.attempt.chosen_cut()
+  if chosen?.turn.steps == 0 { return "Now drag the brass handle round to turn it." }
+  if game.attempt.is_full() {
+    return "The floor can take only {most_cuts} turntables. Remove one to cut another."
+  }
+
+  if chosen is none {
+    return "Choose a turntable to change it, or drag from a peg to cut another."
+  }
+
+  if game.attempt.cuts.size > 1 {
+    return "Where circles overlap, their order matters. Drag the cards below to change it."
+  }
+
+  "Drag the handle to turn it, or its number to move it. Drag from another peg to cut again."
+}
+
+fn congratulations() -> Text {
+  if animation.state.is_unwinding {
+    return "Just an innocent parlor. Pull again once the visitors have gone."
+  }
+
+  "Solved in {game.turns.size.with_noun("turn", "turns")}! Now pull the candlestick to hide the workshop."
+}
