@@ -49,6 +49,42 @@ body {
   }
 }
 
+.extras { display: flex; align-items: center; margin-left: auto }
+
+/* Each room is an arched window, which lights up once it's solved. */
+.rooms {
+  display: flex;
+  gap: 0.3rem;
+
+  a {
+    width: 2.2rem;
+    padding-top: 0.2rem;
+    border: 1px solid var(--old-brass);
+    border-radius: 1.1rem 1.1rem 2px 2px;
+    background: var(--panel);
+    color: var(--faded);
+    font-size: 0.8rem;
+    line-height: 1.9rem;
+    text-align: center;
+    text-decoration: none;
+
+    &:hover { border-color: var(--parchment) }
+    &.solved { background: linear-gradient(#ffe8a3, var(--brass)); color: var(--panel) }
+    &[aria-current] { box-shadow: 0 0 0 2px var(--parchment) }
+  }
+}
+
+.room-heading {
+  display: flex;
+  flex-flow: row wrap;
+  align-items: baseline;
+  gap: 0 1rem;
+  margin: 0.6rem 0 0.4rem;
+
+  h2 { font-size: 1.35rem; font-weight: 400 }
+  p { color: var(--faded); font-style: italic }
+}
+
 h1, h2, h3, p { margin: 0 }
 
 h3 {

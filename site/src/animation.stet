@@ -24,6 +24,12 @@ fn held_angle(cut: Cut) -> F64 {
   F64(cut.turn.steps) + slack
 }
 
+task enter_room {
+  restart on game.room.recipe
+
+  @state = Motion {}
+}
+
 task animate {
   run while @are_machines_moving or not @state.is_settled(@goal)
 

@@ -1,19 +1,12 @@
-import test_tabs { BrowserTab, open_blank_tab, open_tab, wait }
-import ./helpers { advice, color_at, drag, listed, night_plan, solve_first_room, survey, your_room }
+import test_tabs { open_tab, wait }
+import ./helpers {
+  advice, color_at, drag, listed, night_plan, open_still, solve_first_room, survey, your_room,
+}
 import ./rules/colors { Color }
 
 with test_tabs
 
 const pull = "Pull the candlestick"
-
-// The machines stand still for those who ask for less motion, so the pictures can be compared.
-fn open_still() -> BrowserTab {
-  tab = open_blank_tab()
-  tab.set_reduced_motion(true)
-  tab.visit("/")
-  tab.set_frame_rate(10)
-  tab
-}
 
 test "the solved room is the second plan, and the candlestick swivels it to the first and back" {
   tab = open_still()

@@ -4,11 +4,17 @@ import ./views/bench { Controls, HistoryButtons, TurnList }
 import ./views/candlestick { Candlestick }
 import ./views/guidance { Guidance }
 import ./views/plan_canvas { PlanCanvas }
+import ./views/rooms { CommissionMenu, RoomHeading, RoomLinks, WayOnward }
 
 view Page() {
   <div class="house dark">
-    <header class="masthead"><h1>"The Swiveling Room"</h1></header>
+    <header class="masthead">
+      <h1>"The Swiveling Room"</h1>
+      <RoomLinks/>
+      <div class="extras"><CommissionMenu/></div>
+    </header>
     <main>
+      <RoomHeading/>
       <Plans/>
       <Guidance/>
       <div class="below">
@@ -47,6 +53,6 @@ view Bench() {
       <div class="aids"><HistoryButtons/></div>
     </header>
     <TurnList/>
-    if not game.is_solved { <Controls/> }
+    if game.is_solved { <WayOnward/> } else { <Controls/> }
   </section>
 }

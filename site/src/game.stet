@@ -1,22 +1,49 @@
 // The room that's being played, and the player's attempt at it.
+import router
 import extra/sortable
 import extra/undo
+import ./house
 import ./making/maker { Recipe }
+import ./notebook
 import ./rules/attempts { Attempt, Nudge, nudged }
 import ./rules/turntable { Circle, Turn }
 
-pub var room = maker.make(Recipe { turn_count: 1, seed: 0 })
-pub var attempt = Attempt {}
+live addressed = house.recipe_from(router.query("turns"), router.query("seed"))
+
+pub var room = maker.make(wanted_recipe())
+pub var attempt = Attempt.of(notebook.turns_in(@room.recipe))
 pub var history = undo.History<Attempt>.new()
 
 pub live turns = @attempt.turns()
 pub live verdict = @room.puzzle.judge(@turns)
 pub live is_solved = @verdict.is_solved()
 
+// An address that names no room leads to the first one that's still to be solved.
+fn wanted_recipe() -> Recipe {
+  @addressed else (notebook.first_unsolved() else house.chambers[0].recipe)
+}
+
+task follow_address {
+  restart on @addressed
+
+  recipe = wanted_recipe()
+  if recipe != @room.recipe {
+    @room = maker.make(recipe)
+    @attempt = Attempt.of(notebook.turns_in(recipe))
+    @history.clear()
+  }
+
+  if @addressed is none { router.replace(house.address_of(recipe)) }
+}
+
+fn save() { notebook.write(@room.recipe, @turns, @is_solved) }
+
 // Every change to the turntables comes through here, and is one step for Undo.
 pub fn commit(next: Attempt) {
-  if next.cuts != @attempt.cuts { @history.record(@attempt) }
-  @attempt = next
+  before = replace(edit @attempt, next)
+  if next.cuts == before.cuts { return }
+  @history.record(before)
+  save()
 }
 
 fn change(make_change: fn(edit Attempt)) {
@@ -47,6 +74,10 @@ pub fn reorder(move: sortable.Move<Int>) { change(it => move.apply(edit it.cuts,
 
 pub fn start_over() { commit(Attempt {}) }
 
-pub fn go_back() { @history.undo(edit @attempt) }
+pub fn go_back() {
+  if @history.undo(edit @attempt) { save() }
+}
 
-pub fn go_forward() { @history.redo(edit @attempt) }
+pub fn go_forward() {
+  if @history.redo(edit @attempt) { save() }
+}

@@ -1,6 +1,7 @@
 // Steps and questions that the page tests share.
-import test_tabs { BrowserTab, css, role }
+import test_tabs { BrowserTab, css, open_blank_tab, role }
 import ./rules/colors { Color }
+import ./rules/turntable { Turn }
 
 pub fn your_room() -> Text { role(:img, "Your room") }
 
@@ -59,4 +60,21 @@ pub fn survey(tab: BrowserTab, plan: Str) -> List<Color> {
 pub fn solve_first_room(tab: BrowserTab) {
   drag(tab, your_room(), (7.0, 3.0), (10.0, 3.0))
   drag(tab, your_room(), (7.0, 0.0), (7.0, 6.0))
+}
+
+// Traces a circle on the owner's plan, and then drags its handle round.
+pub fn make_turn(tab: BrowserTab, turn: Turn) {
+  (x, y, radius) = (F64(turn.circle.column), F64(turn.circle.row), F64(turn.circle.radius))
+  angle = F64(turn.steps * 30).to_radians()
+  drag(tab, night_plan(), (x, y), (x + radius, y))
+  drag(tab, your_room(), (x, y - radius), (x + radius * angle.sin(), y - radius * angle.cos()))
+}
+
+// The machines stand still for those who ask for less motion, so the pictures can be compared.
+pub fn open_still(address: Str = "/") -> BrowserTab {
+  tab = open_blank_tab()
+  tab.set_reduced_motion(true)
+  tab.visit(address)
+  tab.set_frame_rate(10)
+  tab
 }

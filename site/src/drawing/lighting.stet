@@ -14,7 +14,7 @@ pub fn draw_shadows(pen: Pen, darkness: F64) {
 
   // Multiplying keeps the contrast, which the player needs in order to read the plan.
   pen.global_composite_operation = :multiply
-  pen.fill_style = "rgb(150 168 232 / {darkness})"
+  pen.fill_style = "rgb(172 186 240 / {darkness})"
   pen.fill_rect(0, 0, plan_width, plan_height)
   pen.global_composite_operation = :source_over
 }

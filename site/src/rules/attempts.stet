@@ -9,6 +9,12 @@ pub data Cut { key id: Int, turn: Turn }
 // `chosen` is the id of the cut that the controls work on.
 pub data Attempt { cuts: List<Cut> = [], chosen: Int? = none } where cuts.size <= most_cuts
 
+pub fn Attempt.of(turns: [Turn]) -> Attempt {
+  var attempt = Attempt {}
+  for turn in turns { attempt.add(turn) }
+  attempt
+}
+
 pub fn Attempt.turns(self) -> List<Turn> { @cuts.map(cut => cut.turn) }
 
 pub fn Attempt.is_full(self) -> Bool { @cuts.size == most_cuts }

@@ -1,4 +1,5 @@
 // Turntables, and what turning them does to the floor.
+import json { Json }
 import ./ideal
 import ./geometry { Point, Steps, opposite }
 
@@ -14,6 +15,8 @@ pub data Circle { column: Int, row: Int, radius: Int }
     and radius <= column <= columns - radius
     and radius <= row <= rows - radius
 
+Circle is Json
+
 pub fn Circle.center(self) -> Point { Point(@column * foot, @row * foot) }
 
 // Pegs are named as on a map, with a letter for the column and a number for the row.
@@ -28,6 +31,7 @@ pub fn Circle.has(self, point: Point) -> Bool {
 }
 
 pub data Turn { circle: Circle, steps: Steps }
+Turn is Json
 
 pub fn Turn.reversed(self) -> Turn { Turn { circle: @circle, steps: opposite(@steps) } }
 

@@ -1,0 +1,90 @@
+import test_tabs { BrowserTab, css, open_blank_tab, open_tab, wait }
+import ./helpers {
+  likeness, listed, make_turn, night_plan, open_still, solve_first_room, survey, your_room,
+}
+import ./rules/samples { turn_at }
+
+with test_tabs
+
+fn room_name(tab: BrowserTab) -> Text { tab.texts(css("h2")).join("") }
+
+test "the whole house can be solved with the mouse" {
+  set_time_limit(5m)
+  tab = open_still()
+  for index, chamber in house.chambers {
+    if index > 0 { tab.click("On to {chamber.name}") }
+    expect room_name(tab) == chamber.name and listed(tab) == []
+    expect tab.count(css(".rooms .solved")) == index
+    for turn in maker.make(chamber.recipe).puzzle.answer { make_turn(tab, turn) }
+    expect likeness(tab) == "100% alike"
+  }
+
+  expect tab.is_visible("Every room in the house is finished. The owner is delighted.")
+  tab.click("Commission another like it")
+  expect tab.is_visible("The owner does it in 5 turns") and listed(tab) == []
+}
+
+test "the right turns in the wrong order don't solve a room until they're put in order" {
+  tab = open_still("/?turns=2&seed=5")
+  parlor = survey(tab, your_room())
+  make_turn(tab, turn_at(9, 3, 3, 10))
+  make_turn(tab, turn_at(5, 3, 3, 4))
+  expect tab.is_disabled("Stuck until the plans match")
+  tab.drag(css(".turn", showing: "E3"), css(".turn", showing: "I3"))
+  wait(3s)
+  expect survey(tab, your_room()) == survey(tab, night_plan())
+  tab.click("Pull the candlestick")
+  wait(3s)
+  expect survey(tab, your_room()) == parlor
+}
+
+test "each room keeps its own turns, through Back and a reload, and Undo stays in its room" {
+  tab = open_still()
+  make_turn(tab, turn_at(4, 4, 2, 1))
+  tab.click("III, The Library")
+  expect listed(tab) == [] and tab.is_disabled("Undo")
+  make_turn(tab, turn_at(9, 5, 4, 9))
+  tab.click("Undo")
+  tab.reload()
+  expect room_name(tab) == "The Library" and listed(tab) == ["1 I5, radius 4 not turned"]
+  tab.back()
+  expect room_name(tab) == "The Front Parlor" and listed(tab) == ["1 D4, radius 2 30° clockwise"]
+}
+
+test "a return visit opens the first unsolved room, and starting over doesn't unmark a room" {
+  tab = open_still()
+  solve_first_room(tab)
+  tab.click("Start over")
+  tab.visit("/")
+  expect room_name(tab) == "The Morning Room" and tab.texts(css(".rooms .solved")) == ["I"]
+}
+
+test "two tabs in different rooms keep each other's work" {
+  (first, second) = (open_tab("/"), open_tab("/?turns=2&seed=5"))
+  first.click("New circle")
+  second.click("New circle")
+  second.click("Move left")
+  first.click("Make smaller")
+  second.reload()
+  first.reload()
+  expect listed(first) == ["1 H6, radius 2 not turned"]
+    and listed(second) == ["1 G6, radius 3 not turned"]
+}
+
+test "a friend who opens a new room's address gets the same room" {
+  tab = open_tab("/")
+  tab.click("New room")
+  tab.click("3 turns")
+  expect tab.is_visible("The owner does it in 3 turns")
+  (name, plan) = (room_name(tab), survey(tab, night_plan()))
+  friend = open_tab(tab.address(), browser: "friend")
+  expect room_name(friend) == name and survey(friend, night_plan()) == plan
+}
+
+test "a bad address and a damaged notebook lead to the first room" {
+  tab = open_blank_tab()
+  outside = `{"circle":{"column":1,"row":1,"radius":5},"steps":3}`
+  tab.store(:local, "notebook", `{"entries":{"1-0":{"turns":[` + outside + `]}}}`)
+  tab.visit("/?turns=99&seed=x")
+  expect tab.address() == "/?turns=1&seed=0" and listed(tab) == []
+}

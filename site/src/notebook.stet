@@ -1,0 +1,37 @@
+// What the browser remembers of each room.
+import json { Json }
+import storage
+import ./house
+import ./making/maker { Recipe }
+import ./rules/attempts { most_cuts }
+import ./rules/turntable { Turn }
+
+data Entry { turns: List<Turn> = [], was_solved: Bool = false } where turns.size <= most_cuts
+Entry is Json
+
+data Notebook { entries: Map<Text, Entry> = Map() }
+Notebook is Json
+
+live saved = storage.slot("notebook", Notebook {})
+
+fn key_of(recipe: Recipe) -> Text { "{recipe.turn_count}-{recipe.seed}" }
+
+pub fn turns_in(recipe: Recipe) -> List<Turn> {
+  @saved.value.entries.get(key_of(recipe))?.turns else []
+}
+
+pub fn was_solved(recipe: Recipe) -> Bool {
+  @saved.value.entries.get(key_of(recipe))?.was_solved else false
+}
+
+pub fn first_unsolved() -> Recipe? {
+  house.chambers.first_where(chamber => not was_solved(chamber.recipe))?.recipe
+}
+
+// A room that has been solved stays marked, even if the player starts it over.
+pub fn write(recipe: Recipe, turns: [Turn], is_solved: Bool) {
+  @saved.change(it => {
+    edit entry = it.entries.get_or_insert(key_of(recipe), Entry {})
+    entry = Entry { turns, was_solved: entry.was_solved or is_solved }
+  })
+}

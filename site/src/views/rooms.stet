@@ -1,0 +1,66 @@
+// The ways from one room to another.
+import icons { Icon }
+import router
+import widgets/menus
+import ../game
+import ../house
+import ../making/maker { Recipe, TurnCount, most_turns }
+import ../notebook
+
+fn commission(turn_count: TurnCount) {
+  router.push(house.address_of(Recipe { turn_count, seed: u32(1000 + Random.below(999_000)) }))
+}
+
+pub view RoomLinks() {
+  <nav class="rooms" aria-label="Rooms">
+    for chamber in house.chambers key chamber.numeral {
+      is_solved = notebook.was_solved(chamber.recipe)
+      <a
+        href={house.address_of(chamber.recipe)}
+        class.solved={is_solved}
+        aria-label="{chamber.numeral}, {chamber.name}{if is_solved { ", solved" } else { "" }}"
+        aria-current={if chamber.recipe == game.room.recipe { "page" }}
+      >
+        {chamber.numeral}
+      </a>
+    }
+  </nav>
+}
+
+pub view CommissionMenu() {
+  <menus.Menu class="ghost small">
+    view label() { <Icon name={icons.dices}/>"New room" }
+    for count in 1..=most_turns {
+      <menus.MenuItem on.click={commission(count)}>
+        {count.with_noun("turn", "turns")}
+      </menus.MenuItem>
+    }
+  </menus.Menu>
+}
+
+pub view RoomHeading() {
+  live chamber = house.chamber_of(game.room.recipe)
+
+  <title>"{@chamber.name} · The Swiveling Room"</title>
+  <hgroup class="room-heading">
+    <h2>{@chamber.name}</h2>
+    <p>"“{@chamber.note}”"</p>
+  </hgroup>
+}
+
+pub view WayOnward() {
+  <div class="controls">
+    if house.after(game.room.recipe) is some(next) {
+      <a class="button primary" href={house.address_of(next)}>
+        "On to {house.chamber_of(next).name}"<Icon name={icons.arrow_right}/>
+      </a>
+    } else {
+      <button class="primary" on.click={commission(game.room.recipe.turn_count)}>
+        "Commission another like it"<Icon name={icons.arrow_right}/>
+      </button>
+      if notebook.first_unsolved() is none {
+        <span>"Every room in the house is finished. The owner is delighted."</span>
+      }
+    }
+  </div>
+}
