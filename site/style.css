@@ -134,6 +134,7 @@ h3 {
   text-align: center;
 
   &.solved { color: var(--brass) }
+  &.hint { color: #c9f3ff }
 }
 
 .below { display: grid; grid-template-columns: 1fr 9.5rem; gap: 0.75rem }
@@ -155,6 +156,8 @@ h3 {
     justify-content: space-between;
   }
 }
+
+.aids [aria-pressed="true"] { background: #6b1f3d }
 
 .turns, .no-turns { min-height: 3.25rem }
 

@@ -33,7 +33,6 @@ task enter_room {
 task animate {
   run while @are_machines_moving or not @state.is_settled(@goal)
 
-  @state.advance(@goal, 0.0)
   var last_frame = await Window.next_frame()
   loop {
     now = await Window.next_frame()

@@ -1,6 +1,6 @@
 import ./game
 import ./showing
-import ./views/bench { Controls, HistoryButtons, TurnList }
+import ./views/bench { AidButtons, Controls, HistoryButtons, TurnList }
 import ./views/candlestick { Candlestick }
 import ./views/guidance { Guidance }
 import ./views/plan_canvas { PlanCanvas }
@@ -50,7 +50,7 @@ view Bench() {
   <section class="bench" aria-label="Your turns">
     <header>
       <h3>"Your turns"</h3>
-      <div class="aids"><HistoryButtons/></div>
+      <div class="aids"><AidButtons/><HistoryButtons/></div>
     </header>
     <TurnList/>
     if game.is_solved { <WayOnward/> } else { <Controls/> }

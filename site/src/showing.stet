@@ -1,4 +1,5 @@
 // What each of the two canvases shows.
+import ./aids
 import ./animation
 import ./drawing/floors { Swing, swings }
 import ./drawing/markings { Marking }
@@ -12,7 +13,7 @@ pub live your_room = Scene {
   power: if animation.is_workshop { animation.state.power } else { 0.0 },
   seconds: animation.seconds,
   has_pegs: not game.is_solved,
-  markings: if game.is_solved { [] } else { tools() + aim() },
+  markings: if game.is_solved { [] } else { differences() + chalk() + tools() + aim() },
 }
 
 pub live night_plan = Scene {
@@ -20,7 +21,7 @@ pub live night_plan = Scene {
   darkness: 1,
   power: 1,
   has_pegs: not game.is_solved,
-  markings: if game.is_solved { [] } else { chosen_outline() + aim() },
+  markings: if game.is_solved { [] } else { chalk() + chosen_outline() + aim() },
 }
 
 fn swing_at(index: Int) -> Swing {
@@ -58,4 +59,14 @@ fn chosen_outline() -> List<Marking> {
 fn aim() -> List<Marking> {
   (column, row) = pointing.aimed_peg else return []
   [:peg(column, row)]
+}
+
+fn chalk() -> List<Marking> {
+  if aids.hint is some(:cut(circle)) { [:chalk(circle)] } else { [] }
+}
+
+// The room is only judged once a drag is over, so the marks would be wrong during one.
+fn differences() -> List<Marking> {
+  is_dragging = pointing.drag is some(drag) and not drag.is_tap
+  if aids.shows_differences and not is_dragging { [:wrong(game.verdict.wrong_cells)] } else { [] }
 }

@@ -1,6 +1,7 @@
-// How the page words a turn.
+// How the page words turns and hints.
 import ./rules/attempts { shorter_way }
 import ./rules/geometry { Steps, half_turn }
+import ./rules/hints { Hint }
 import ./rules/turntable { Circle }
 
 pub fn circle(it: Circle) -> Text { "{it.peg_name()}, radius {it.radius}" }
@@ -9,6 +10,15 @@ pub fn angle(steps: Steps) -> Text {
   if steps == 0 { return "not turned" }
   if steps == half_turn { return "half a turn" }
   "{shorter_way(steps).abs() * 30}° {if steps < half_turn { "clockwise" } else { "counterclockwise" }}"
+}
+
+pub fn hint(it: Hint) -> Text {
+  match it {
+    :cut(wanted) => "I have chalked a circle for you, at {circle(wanted)}."
+    :turn(wanted) => "The circle at {circle(wanted.circle)}, should go {angle(wanted.steps)}."
+    :remove(place) => "The owner has no need of your number {place + 1}."
+    :reorder(from, to) => "Your number {from + 1} ought to be number {to + 1}."
+  }
 }
 
 expect angle(1) == "30° clockwise" and angle(7) == "150° counterclockwise"

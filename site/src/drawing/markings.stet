@@ -3,6 +3,7 @@ import browser
 import ../art/shapes { around, radians }
 import ../rules/geometry { steps_around }
 import ../rules/gestures { handle_of }
+import ../rules/plans { Cell, cell_size, middle_of }
 import ../rules/turntable { Circle, foot }
 import ./brush { Pen, stroke, trace_circle }
 import ./floors { Swing }
@@ -16,6 +17,8 @@ pub type Marking =
   | outline(Circle)
   | number(Circle, place: Int)
   | dial(Swing)
+  | chalk(Circle)
+  | wrong(List<Cell>)
 
 pub fn draw(pen: Pen, marking: Marking) {
   pen.save()
@@ -32,6 +35,8 @@ pub fn draw(pen: Pen, marking: Marking) {
     }
     :number(circle, place) => draw_number(pen, circle, place)
     :dial(swing) => draw_dial(pen, swing)
+    :chalk(circle) => draw_chalk(pen, circle)
+    :wrong(cells) => tint(pen, cells)
   }
 
   pen.restore()
@@ -93,4 +98,23 @@ fn draw_dial(pen: Pen, swing: Swing) {
   }
 
   pen.fill()
+}
+
+fn draw_chalk(pen: Pen, circle: Circle) {
+  move_to_center(pen, circle)
+  trace_circle(pen, 0, 0, inches(circle.radius))
+  for side in [-2.2, 2.2] {
+    pen.move_to(side, -2.2)
+    pen.line_to(-side, 2.2)
+  }
+
+  stroke_with_halo(pen, "#c9f3ff", 0.9)
+}
+
+fn tint(pen: Pen, cells: [Cell]) {
+  pen.fill_style = "rgb(255 30 110 / 0.5)"
+  for cell in cells {
+    middle = middle_of(cell)
+    pen.fill_rect(middle.x() - 1.0, middle.y() - 1.0, cell_size, cell_size)
+  }
 }

@@ -1,6 +1,7 @@
 // The list of turns, and the buttons that change them.
 import icons { Icon }
 import extra/sortable { Sortable }
+import ../aids
 import ../game
 import ../pointing
 import ../rules/attempts { Cut, Nudge }
@@ -86,6 +87,19 @@ pub view Controls() {
       <Icon name={icons.trash_2}/>"Remove"
     </button>
   </div>
+}
+
+pub view AidButtons() {
+  <button class="ghost small" disabled={game.is_solved} on.click={aids.ask_for_hint()}>
+    <Icon name={icons.concierge_bell}/>"Ring for a hint"
+  </button>
+  <button
+    class="ghost small"
+    aria-pressed={aids.shows_differences}
+    on.click={aids.toggle_differences()}
+  >
+    <Icon name={icons.search}/>"Show differences"
+  </button>
 }
 
 pub view HistoryButtons() {

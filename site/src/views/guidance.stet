@@ -1,20 +1,30 @@
 // A sentence on what to do next.
+import ../aids
 import ../animation
 import ../game
 import ../rules/attempts { most_cuts }
+import ../words
 
 pub view Guidance() {
-  <p class="guidance" class.solved={game.is_solved} role="status">{advice()}</p>
+  <p
+    class="guidance"
+    class.solved={game.is_solved}
+    class.hint={aids.hint is not none}
+    role="status"
+  >
+    {advice()}
+  </p>
 }
 
 fn advice() -> Text {
   if game.is_solved { return congratulations() }
+  if aids.hint is some(hint) { return "The butler coughs. “{words.hint(hint)}”" }
   if game.attempt.cuts.is_empty() {
     return "Press a peg and drag outward to cut a circle. You can trace one on either plan."
   }
 
   chosen = game.attempt.chosen_cut()
-  if chosen?.turn.steps == 0 { return "Now drag the brass handle round to turn it." }
+  if chosen?.turn.steps == 0 { return "Now turn it, by dragging the brass handle round on the first plan." }
   if game.attempt.is_full() {
     return "The floor can take only {most_cuts} turntables. Remove one to cut another."
   }

@@ -1,0 +1,27 @@
+// The butler's hints, each of which takes the player one step toward the owner's turns.
+import ./turntable { Circle, Turn }
+
+// Places in the list count from 0.
+pub type Hint = cut(Circle) | turn(Turn) | remove(place: Int) | reorder(from: Int, to: Int)
+
+// The owner never uses a circle twice. Returns none once the player has just the owner's turns.
+pub fn next(answer: [Turn], turns: [Turn], can_cut: Bool) -> Hint? {
+  // The last turn is the easiest to see in the plan, so the hints work backward from there.
+  for wanted in reverse answer {
+    if turns.first_where(turn => turn.circle == wanted.circle) is some(found) {
+      if found != wanted { return :turn(wanted) }
+    } else if can_cut {
+      return :cut(wanted.circle)
+    }
+  }
+
+  for place, turn in turns {
+    if not answer.has(turn) or turns[..place].has(turn) { return :remove(place) }
+  }
+
+  for place, wanted in answer {
+    if turns.find(wanted) is some(from) and from != place { return :reorder(from, place) }
+  }
+
+  none
+}

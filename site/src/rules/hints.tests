@@ -1,0 +1,42 @@
+import ./attempts { most_cuts }
+import ./samples { turn_at }
+
+// There are few of each, so that the player's turns often share a circle with the owner's.
+type Column = Int where 3 <= it <= 7
+type Angle = Int where 0 <= it <= 2
+type Guesses = List<(Column, Angle)> where it.size <= most_cuts
+
+const answer: List<Turn> = [turn_at(5, 5, 3, 1), turn_at(3, 5, 3, 2), turn_at(6, 5, 3, 1)]
+
+fn obey(edit turns: List<Turn>, hint: Hint) {
+  match hint {
+    :cut(circle) => turns.push(Turn { circle, steps: 0 })
+    :turn(wanted) => turns[
+      turns.find_where(turn => turn.circle == wanted.circle) else panic("it isn't cut")
+    ] = wanted
+    :remove(place) => _ = turns.remove(place)
+    :reorder(from, to) => {
+      moved = turns.remove(from)
+      turns.insert(to, moved)
+    }
+  }
+}
+
+fn expect_hints_to_lead_home(take turns: List<Turn>) {
+  for _ in 0..most_cuts + 3 * answer.size {
+    obey(edit turns, next(answer, turns, turns.size < most_cuts) else break)
+    expect turns.size <= most_cuts
+  }
+
+  expect turns == answer
+}
+
+test "obeying the hints leads to the owner's turns from anywhere" (guesses: Guesses) {
+  expect_hints_to_lead_home(guesses.map(((column, steps)) => turn_at(column, 5, 3, steps)))
+}
+
+test "a full floor is cleared before anything more is cut" {
+  expect_hints_to_lead_home(List.filled(most_cuts, each(answer[0], turn_at(9, 9, 1, 1))))
+}
+
+expect next(answer, answer, true) is none
