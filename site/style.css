@@ -214,6 +214,24 @@ button.turn {
   [role="group"] > span { margin-right: 0.25rem; color: var(--faded); font-size: 0.9rem }
 }
 
+dialog.help {
+  display: flex;
+  flex-flow: row;
+  gap: 2.5rem;
+  width: min(52rem, 100% - 1.5rem);
+  max-width: none;
+  border: 3px double var(--old-brass);
+  background: var(--panel);
+  color: var(--parchment);
+
+  section { display: grid; flex: 2; align-content: start; gap: 0.9rem; margin: 0 }
+  section:first-child { flex: 3 }
+  h2, b { color: var(--brass) }
+  ol { display: grid; gap: 0.5rem; margin: 0 }
+  button { justify-self: start }
+  dl { font-size: 0.9rem }
+}
+
 @media (max-width: 44rem) {
   .house { padding-inline: 0.6rem }
   .plans, .below { grid-template-columns: 1fr }

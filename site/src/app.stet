@@ -1,17 +1,19 @@
 import ./game
+import ./keys
 import ./showing
 import ./views/bench { AidButtons, Controls, HistoryButtons, TurnList }
 import ./views/candlestick { Candlestick }
 import ./views/guidance { Guidance }
+import ./views/help { Help }
 import ./views/plan_canvas { PlanCanvas }
 import ./views/rooms { CommissionMenu, RoomHeading, RoomLinks, WayOnward }
 
 view Page() {
-  <div class="house dark">
+  <div class="house dark" on.keydown={keys.press(event)}>
     <header class="masthead">
       <h1>"The Swiveling Room"</h1>
       <RoomLinks/>
-      <div class="extras"><CommissionMenu/></div>
+      <div class="extras"><CommissionMenu/><Help/></div>
     </header>
     <main>
       <RoomHeading/>

@@ -54,6 +54,11 @@ fn change(make_change: fn(edit Attempt)) {
 
 pub fn choose(id: Int?) { @attempt.chosen = id }
 
+pub fn choose_next() {
+  place = @attempt.cuts.find_where(cut => cut.id == @attempt.chosen) else -1
+  choose(@attempt.cuts.get(place + 1)?.id else @attempt.cuts.first()?.id)
+}
+
 pub fn cut_in_middle() {
   change(it => it.add(Turn { circle: Circle { column: 8, row: 6, radius: 3 }, steps: 0 }))
 }

@@ -1,5 +1,5 @@
 // How the page words turns and hints.
-import ./rules/attempts { shorter_way }
+import ./rules/attempts { Nudge, shorter_way }
 import ./rules/geometry { Steps, half_turn }
 import ./rules/hints { Hint }
 import ./rules/turntable { Circle }
@@ -10,6 +10,17 @@ pub fn angle(steps: Steps) -> Text {
   if steps == 0 { return "not turned" }
   if steps == half_turn { return "half a turn" }
   "{shorter_way(steps).abs() * 30}° {if steps < half_turn { "clockwise" } else { "counterclockwise" }}"
+}
+
+pub table nudge(it: Nudge) -> Str {
+  :counterclockwise => "Turn counterclockwise"
+  :clockwise        => "Turn clockwise"
+  :smaller          => "Make smaller"
+  :larger           => "Make larger"
+  :left             => "Move left"
+  :up               => "Move up"
+  :down             => "Move down"
+  :right            => "Move right"
 }
 
 pub fn hint(it: Hint) -> Text {

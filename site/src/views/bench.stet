@@ -39,21 +39,10 @@ view TurnCard(cut: Cut) {
   </button>
 }
 
-pub table nudge_label(nudge: Nudge) -> Str {
-  :counterclockwise => "Turn counterclockwise"
-  :clockwise        => "Turn clockwise"
-  :smaller          => "Make smaller"
-  :larger           => "Make larger"
-  :left             => "Move left"
-  :up               => "Move up"
-  :down             => "Move down"
-  :right            => "Move right"
-}
-
 view NudgeButton(nudge: Nudge, children: view()) {
   <button
     class="icon"
-    aria-label={nudge_label(nudge)}
+    aria-label={words.nudge(nudge)}
     disabled={not game.can_nudge(nudge)}
     on.click={game.nudge_chosen(nudge)}
   >

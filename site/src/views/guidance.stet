@@ -24,7 +24,10 @@ fn advice() -> Text {
   }
 
   chosen = game.attempt.chosen_cut()
-  if chosen?.turn.steps == 0 { return "Now turn it, by dragging the brass handle round on the first plan." }
+  if chosen?.turn.steps == 0 {
+    return "Now turn it, by dragging the brass handle round on the first plan."
+  }
+
   if game.attempt.is_full() {
     return "The floor can take only {most_cuts} turntables. Remove one to cut another."
   }

@@ -1,0 +1,86 @@
+// The keyboard's shortcuts.
+import widgets/shortcuts { Command, Listener }
+import ./aids
+import ./animation
+import ./game
+import ./pointing
+import ./rules/attempts { Nudge }
+import ./words
+
+pub type Action =
+  | cut
+  | nudge(Nudge)
+  | choose_next
+  | remove
+  | let_go
+  | undo
+  | redo
+  | hint
+  | differences
+  | pull
+
+table key_of(nudge: Nudge) -> Str {
+  :counterclockwise => "q"
+  :clockwise        => "e"
+  :smaller          => "s"
+  :larger           => "w"
+  :left             => "left"
+  :up               => "up"
+  :down             => "down"
+  :right            => "right"
+}
+
+pub const commands = all_commands()
+
+fn all_commands() -> List<Command<Action>> {
+  var all: List<Command<Action>> = [Command { id: :cut, label: "New circle", keys: "n" }]
+  all += Nudge.all.map(nudge => Command {
+    id: Action.nudge(nudge),
+    label: words.nudge(nudge),
+    keys: key_of(nudge),
+  })
+
+  all + [
+    Command { id: :choose_next, label: "Choose the next turntable", keys: "c" },
+    Command { id: :remove, label: "Remove", keys: "x" },
+    Command { id: :let_go, label: "Let go", keys: "escape" },
+    Command { id: :undo, label: "Undo", keys: "mod+z" },
+    Command { id: :redo, label: "Redo", keys: "mod+shift+z" },
+    Command { id: :hint, label: "Ring for a hint", keys: "h" },
+    Command { id: :differences, label: "Show differences", keys: "d" },
+    Command { id: :pull, label: "Pull the candlestick", keys: "p" },
+  ]
+}
+
+var listener = Listener()
+
+pub fn press(event: KeyEvent) {
+  if @listener.press(event, commands.filter(command => applies(command.id))) is some(action) {
+    run(action)
+  }
+}
+
+// A key that doesn't apply is left to the browser, so the arrows can still scroll the page.
+fn applies(action: Action) -> Bool {
+  match action {
+    :undo | :redo | :differences => true
+    :pull => game.is_solved
+    :nudge(_) | :remove => not game.is_solved and game.attempt.chosen is not none
+    :cut | :choose_next | :let_go | :hint => not game.is_solved
+  }
+}
+
+fn run(action: Action) {
+  match action {
+    :cut => game.cut_in_middle()
+    :nudge(nudge) => game.nudge_chosen(nudge)
+    :choose_next => game.choose_next()
+    :remove => game.remove_chosen()
+    :let_go => if pointing.drag is none { game.choose(none) } else { pointing.cancel() }
+    :undo => game.go_back()
+    :redo => game.go_forward()
+    :hint => aids.ask_for_hint()
+    :differences => aids.toggle_differences()
+    :pull => animation.pull_candlestick()
+  }
+}

@@ -1,0 +1,44 @@
+import icons { Icon }
+import widgets/dialog
+import widgets/shortcuts
+import ../keys
+
+pub view Help() {
+  var is_open = false
+
+  <button class="ghost small" on.click={@is_open = true}>
+    <Icon name={icons.book_open}/>"How to play"
+  </button>
+  if @is_open {
+    <dialog.Dialog class="help" aria-label="How to play" on.close={@is_open = false}>
+      <section>
+        <h2>"How to play"</h2>
+        <p>
+          "The owner has drawn two plans of one room. Cut turntables into the first, and turn them until it looks like the second."
+        </p>
+        <ol>
+          <li><b>"Cut. "</b>"Press a peg on either plan, and drag outward."</li>
+          <li>
+            <b>"Turn. "</b>
+            "Drag the brass handle round, in steps of 30°. Everything inside the circle turns, walls and all."
+          </li>
+          <li>
+            <b>"Order. "</b>
+            "Turntables turn one after another. Drag their cards to change which goes first."
+          </li>
+          <li>
+            <b>"Pull. "</b>"When the plans match, the candlestick swivels the room back and forth."
+          </li>
+        </ol>
+        <p>
+          "Look for arcs in the second plan. The last circle is always whole, and any turns that give the same picture will do."
+        </p>
+        <button class="primary" on.click={@is_open = false}>"To work"</button>
+      </section>
+      <section class="wide-only">
+        <h3>"Keys"</h3>
+        <shortcuts.Sheet commands={keys.commands}/>
+      </section>
+    </dialog.Dialog>
+  }
+}
