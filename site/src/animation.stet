@@ -3,6 +3,7 @@ import ./game
 import ./pointing
 import ./rules/attempts { Cut }
 import ./rules/motion { Goal, Motion }
+import ./sound
 
 pub var state = Motion {}
 
@@ -42,6 +43,18 @@ task animate {
     last_frame = now
     @state.advance(@goal, elapsed)
     @seconds = if @are_machines_moving { @seconds + elapsed } else { 0.0 }
+  }
+}
+
+task rumble_while_swiveling {
+  run while 0.0 < @state.unwound < F64(game.turns.size)
+
+  loop {
+    sound.rumble()
+    await sleep(70ms)
+
+    // A hidden tab gets no frames, so it goes quiet for as long as the swivel is paused.
+    _ = await Window.next_frame()
   }
 }
 

@@ -1,6 +1,8 @@
+import icons { Icon }
 import ./game
 import ./keys
 import ./showing
+import ./sound
 import ./views/bench { AidButtons, Controls, HistoryButtons, TurnList }
 import ./views/candlestick { Candlestick }
 import ./views/guidance { Guidance }
@@ -13,7 +15,7 @@ view Page() {
     <header class="masthead">
       <h1>"The Swiveling Room"</h1>
       <RoomLinks/>
-      <div class="extras"><CommissionMenu/><Help/></div>
+      <div class="extras"><CommissionMenu/><Help/><SoundButton/></div>
     </header>
     <main>
       <RoomHeading/>
@@ -25,6 +27,16 @@ view Page() {
       </div>
     </main>
   </div>
+}
+
+view SoundButton() {
+  <button
+    class="ghost small icon"
+    aria-label={if sound.is_on { "Turn sound off" } else { "Turn sound on" }}
+    on.click={sound.toggle()}
+  >
+    <Icon name={if sound.is_on { icons.volume_2 } else { icons.volume_x }}/>
+  </button>
 }
 
 view Plans() {

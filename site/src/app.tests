@@ -64,3 +64,10 @@ test "the floor takes eight turntables and no more" {
   click_times(tab, "New circle", 8)
   expect listed(tab).size == 8 and tab.is_disabled("New circle")
 }
+
+test "the sound stays off after a reload" {
+  tab = open_tab("/")
+  tab.click("Turn sound off")
+  tab.reload()
+  expect tab.is_visible("Turn sound on")
+}

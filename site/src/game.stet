@@ -7,6 +7,7 @@ import ./making/maker { Recipe }
 import ./notebook
 import ./rules/attempts { Attempt, Nudge, nudged }
 import ./rules/turntable { Circle, Turn }
+import ./sound
 
 live addressed = house.recipe_from(router.query("turns"), router.query("seed"))
 
@@ -44,6 +45,7 @@ pub fn commit(next: Attempt) {
   if next.cuts == before.cuts { return }
   @history.record(before)
   save()
+  if @is_solved { sound.chime() } else { sound.click() }
 }
 
 fn change(make_change: fn(edit Attempt)) {

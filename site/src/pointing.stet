@@ -2,6 +2,7 @@
 import ./game
 import ./rules/attempts { Attempt }
 import ./rules/gestures { Drag, Grip, Spot, grip_at }
+import ./sound
 
 pub type Side = yours | owners
 
@@ -50,7 +51,9 @@ pub fn begin(pointer: Int, side: Side, spot: Spot) {
 
 pub fn follow(pointer: Int, side: Side, spot: Spot) {
   @hover = (side, spot)
+  before = copy @preview
   if edit @press is some(held) and held.pointer == pointer { held.drag.follow(spot) }
+  if @preview != before { sound.click() }
 }
 
 pub fn lift(pointer: Int) {
