@@ -20,7 +20,7 @@ body {
   color: var(--parchment);
   background:
     repeating-linear-gradient(90deg, #fff0 0 26px, #ffffff05 26px 52px),
-    radial-gradient(120% 90% at 50% 20%, #35202c, #150d14) fixed;
+    radial-gradient(120% 90% at 50% 20%, #35202c, #150d14) #150d14;
 }
 
 /* Both plans and the bench below them fit in the window, so the height limits the width. */
@@ -234,5 +234,19 @@ dialog.help {
 
 @media (max-width: 44rem) {
   .house { padding-inline: 0.6rem }
+  .masthead { column-gap: 0 }
+  .masthead h1 { font-size: 1.3rem }
+  .rooms { order: 1; width: 100% }
+  .rooms a { flex: 1; width: auto; max-width: 2.6rem }
+  .room-heading p, .guidance { font-size: 0.95rem }
   .plans, .below { grid-template-columns: 1fr }
+
+  /* The plan that's being worked on goes next to its controls. */
+  .plans figure:first-child { order: 1 }
+
+  .bench { padding-inline: 0.5rem }
+  .turns li { flex: 0 0 calc(50% - 0.25rem) }
+  button.turn { column-gap: 0.3rem; padding-inline: 0 0.2rem; font-size: 0.9rem }
+  button.turn b { width: 1.2rem; line-height: 1.2rem }
+  button.turn small { font-size: 0.7rem }
 }

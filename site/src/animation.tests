@@ -50,7 +50,7 @@ test "a solved room can't be cut, but Undo reopens it even in the middle of a sw
   tab.click("Undo")
   wait(2s)
   expect color_at(tab, your_room(), 8, 3.85) == Color(0xffe08a)
-  expect advice(tab) == "Now turn it, by dragging the brass handle round on the first plan."
+  expect advice(tab) == "Now turn it, by dragging the brass handle round on the plan for visitors."
   tab.click("Redo")
   wait(2s)
   expect survey(tab, your_room()) == survey(tab, night_plan())

@@ -71,3 +71,22 @@ test "the sound stays off after a reload" {
   tab.reload()
   expect tab.is_visible("Turn sound on")
 }
+
+test "a phone shows both plans at once, and nothing spills off the side" {
+  tab = open_tab("/?turns=3&seed=4")
+  tab.resize(360, 780)
+  for plan in [your_room(), night_plan()] {
+    expect tab.bounding_box(plan).y + tab.bounding_box(plan).height <= 780.0
+  }
+
+  click_times(tab, "New circle", 8)
+  tab.click("Turn counterclockwise")
+  expect not tab.overflows_horizontally(css("html"))
+}
+
+test "no run of clicks and keys makes the page panic" {
+  set_time_limit(2m)
+  tab = open_tab("/")
+  tab.set_frame_rate(4)
+  tab.run_random_steps(60)
+}

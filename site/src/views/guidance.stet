@@ -25,7 +25,7 @@ fn advice() -> Text {
 
   chosen = game.attempt.chosen_cut()
   if chosen?.turn.steps == 0 {
-    return "Now turn it, by dragging the brass handle round on the first plan."
+    return "Now turn it, by dragging the brass handle round on the plan for visitors."
   }
 
   if game.attempt.is_full() {

@@ -6,8 +6,8 @@ import ../keys
 pub view Help() {
   var is_open = false
 
-  <button class="ghost small" on.click={@is_open = true}>
-    <Icon name={icons.book_open}/>"How to play"
+  <button class="ghost small" aria-label="How to play" on.click={@is_open = true}>
+    <Icon name={icons.book_open}/><span class="wide-only">"How to play"</span>
   </button>
   if @is_open {
     <dialog.Dialog class="help" aria-label="How to play" on.close={@is_open = false}>
