@@ -1,0 +1,55 @@
+import test_tabs { wait }
+import ./art/shapes { around }
+import ./helpers { color_at, likeness, make_turn, open_still, your_room }
+import ./making/maker { Recipe }
+import ./making/parlor
+import ./rules/plans { Cell, Plan, cell_count, cells_across, middle_of }
+import ./rules/samples { turn_at }
+import ./rules/turntable { Turn }
+
+with test_tabs
+
+// A cell at the edge of a shape may be on an outline, which the rules know nothing of.
+fn is_amid_one_color(plan: Plan, cell: Cell) -> Bool {
+  [-cells_across, -1, 1, cells_across].all(step => plan.cells.get(cell + step) == plan.cells[cell])
+}
+
+fn is_unmarked(x: F64, y: F64, turns: [Turn]) -> Bool {
+  is_off_peg = (x - x.round()).hypot(y - y.round()) > 0.2
+  is_off_peg and turns.all(turn => {
+    distance = (x - F64(turn.circle.column)).hypot(y - F64(turn.circle.row))
+    distance > 0.4 and (distance - F64(turn.circle.radius)).abs() > 0.1
+  })
+}
+
+// The canvas turns pictures and the rules turn exact points, and they share no code for that.
+test "the canvas shows the plan that the rules judge" {
+  set_time_limit(2m)
+  puzzle = maker.make(Recipe { turn_count: 3, seed: 4 }).puzzle
+  turns = [turn_at(9, 7, 3, 8), turn_at(7, 3, 3, 6), turn_at(11, 5, 4, 1), turn_at(5, 7, 2, 3)]
+  tab = open_still("/?turns=3&seed=4")
+  for turn in turns { make_turn(tab, turn) }
+  tab.press("escape")
+  tab.hover("Undo")
+  wait(1s)
+
+  plan = puzzle.day.after(turns)
+  var compared = 0
+  for cell in 0..cell_count {
+    (x, y) = (middle_of(cell).x() / 12.0, middle_of(cell).y() / 12.0)
+    if not parlor.has(middle_of(cell)) or not is_unmarked(x, y, turns) { continue }
+    if not is_amid_one_color(plan, cell) { continue }
+
+    // A line that's thinner than a cell, such as a joint or a rug's gold thread, can pass unseen by
+    // the rules. It can't cover all of three points round the cell.
+    expect around(3, 0.11).any(
+      ((dx, dy)) => not color_at(tab, your_room(), x + dx, y + dy)
+        .is_plainly_unlike(plan.cells[cell])
+    )
+    compared += 1
+  }
+
+  expect compared > 100
+  alike = List.filled_by(cell_count, cell => plan.cells[cell] == puzzle.night.cells[cell])
+  expect likeness(tab) == "{alike.count(it => it) * 100 / 6336}% alike"
+}
