@@ -43,7 +43,7 @@ fn tools() -> List<Marking> {
     if cut.id == pointing.preview.chosen {
       chosen = [:dial(swing_at(index)), number]
     } else {
-      others += [:outline(cut.turn.circle), number]
+      others += [:outline(cut.turn.circle, 0.45), number]
     }
   }
 
@@ -52,7 +52,7 @@ fn tools() -> List<Marking> {
 
 fn chosen_outline() -> List<Marking> {
   cut = pointing.preview.chosen_cut() else return []
-  [:outline(cut.turn.circle)]
+  [:outline(cut.turn.circle, 1.0)]
 }
 
 // The peg under the pointer is ringed on both plans, which helps in comparing them.

@@ -14,7 +14,7 @@ const halo = "rgb(20 10 10 / 0.65)"
 
 pub type Marking =
   | peg(column: Int, row: Int)
-  | outline(Circle)
+  | outline(Circle, opacity: F64)
   | number(Circle, place: Int)
   | dial(Swing)
   | chalk(Circle)
@@ -27,7 +27,8 @@ pub fn draw(pen: Pen, marking: Marking) {
       trace_circle(pen, inches(column), inches(row), 2.2)
       stroke_with_halo(pen, "white", 0.5)
     }
-    :outline(circle) => {
+    :outline(circle, opacity) => {
+      pen.global_alpha = opacity
       move_to_center(pen, circle)
       pen.set_line_dash([2.0, 1.6])
       trace_circle(pen, 0, 0, inches(circle.radius))
