@@ -1,4 +1,5 @@
 import icons { Icon }
+import widgets/tooltips
 import ./game
 import ./keys
 import ./showing
@@ -26,6 +27,7 @@ view Page() {
         <Candlestick/>
       </div>
     </main>
+    <tooltips.Tooltips/>
   </div>
 }
 

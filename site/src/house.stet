@@ -3,74 +3,61 @@ import ./making/maker { Recipe, TurnCount }
 
 pub data Chamber { numeral: Text, name: Text, recipe: Recipe, note: Text }
 
-fn chamber(numeral: Str, name: Str, turn_count: TurnCount, seed: u32, note: Str) -> Chamber {
-  Chamber { numeral, name, recipe: Recipe { turn_count, seed }, note }
-}
-
 pub const chambers: List<Chamber> = [
-  chamber(
-    "I",
-    "The Front Parlor",
-    1,
-    0,
-    "Cut a turntable, and turn the first plan into the second. Do not wake the cat.",
-  ),
-  chamber(
-    "II",
-    "The Morning Room",
-    1,
-    3,
-    "The vicar must never see my orrery. Half a turn will not do this time.",
-  ),
-  chamber(
-    "III",
-    "The Library",
-    2,
-    5,
-    "Two circles, and they overlap. The one that is still whole was turned last.",
-  ),
-  chamber(
-    "IV",
-    "The Music Room",
-    2,
-    1,
-    "By all means cut through the piano. Nobody here can play it.",
-  ),
-  chamber(
-    "V",
-    "The Card Room",
-    3,
-    6,
-    "An early circle shows only as scraps of arc. Each scrap still knows its center.",
-  ),
-  chamber(
-    "VI",
-    "The Drawing Room",
-    3,
-    4,
-    "My aunt comes on Thursdays, and she does not get on with the automaton.",
-  ),
-  chamber(
-    "VII",
-    "The Blue Saloon",
-    3,
-    1,
-    "Pick one chair, and ask yourself how it could have got there.",
-  ),
-  chamber(
-    "VIII",
-    "The Long Gallery",
-    4,
-    1,
-    "The last carpenter left in tears. I have every confidence in you.",
-  ),
-  chamber(
-    "IX",
-    "The Master's Study",
-    5,
-    2,
-    "An inspector is expected at nine. I should like to be found reading.",
-  ),
+  Chamber {
+    numeral: "I",
+    name: "The Front Parlor",
+    recipe: Recipe { turn_count: 1, seed: 0 },
+    note: "One turntable should make the two plans match. Try not to wake the cat.",
+  },
+  Chamber {
+    numeral: "II",
+    name: "The Morning Room",
+    recipe: Recipe { turn_count: 1, seed: 3 },
+    note: "The vicar must never see my orrery. Half a turn will not do this time.",
+  },
+  Chamber {
+    numeral: "III",
+    name: "The Library",
+    recipe: Recipe { turn_count: 2, seed: 5 },
+    note: "Two circles, and they overlap. The one that is still whole was turned last.",
+  },
+  Chamber {
+    numeral: "IV",
+    name: "The Music Room",
+    recipe: Recipe { turn_count: 2, seed: 1 },
+    note: "By all means cut through the piano. Nobody here can play it.",
+  },
+  Chamber {
+    numeral: "V",
+    name: "The Card Room",
+    recipe: Recipe { turn_count: 3, seed: 6 },
+    note: "An early circle shows only as scraps of arc. Each scrap still knows its center.",
+  },
+  Chamber {
+    numeral: "VI",
+    name: "The Drawing Room",
+    recipe: Recipe { turn_count: 3, seed: 4 },
+    note: "My aunt comes on Thursdays, and she does not get on with the automaton.",
+  },
+  Chamber {
+    numeral: "VII",
+    name: "The Blue Saloon",
+    recipe: Recipe { turn_count: 3, seed: 1 },
+    note: "Pick one chair, and ask yourself how it could have got there.",
+  },
+  Chamber {
+    numeral: "VIII",
+    name: "The Long Gallery",
+    recipe: Recipe { turn_count: 4, seed: 1 },
+    note: "The last carpenter left in tears. I have every confidence in you.",
+  },
+  Chamber {
+    numeral: "IX",
+    name: "The Master's Study",
+    recipe: Recipe { turn_count: 5, seed: 2 },
+    note: "An inspector is expected at nine. I should like to be found reading.",
+  },
 ]
 
 // A recipe that isn't one of the house's own is a room that the player has commissioned.

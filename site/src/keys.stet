@@ -19,7 +19,7 @@ pub type Action =
   | differences
   | pull
 
-table key_of(nudge: Nudge) -> Str {
+pub table key_of(nudge: Nudge) -> Str {
   :counterclockwise => "q"
   :clockwise        => "e"
   :smaller          => "s"

@@ -55,3 +55,11 @@ test "keys do nothing behind the help" {
   press_all(tab, "n escape")
   expect not tab.is_visible(role(:dialog)) and listed(tab) == []
 }
+
+test "a button's tooltip names its key" {
+  tab = open_still()
+  tab.click("New circle")
+  tab.hover("Turn clockwise")
+  wait(1s)
+  expect tab.texts(role(:tooltip)) == ["Turn clockwise E"]
+}

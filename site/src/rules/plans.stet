@@ -53,13 +53,15 @@ pub fn Plan.differences(self, other: Plan) -> List<Cell> {
 
 // A difference is visible if it's a plain one, over at least a square foot in all.
 pub fn Plan.is_visibly_unlike(self, other: Plan) -> Bool {
-  spec unlike = range_list(0, cell_count).count(cell => @cells[cell].is_plainly_unlike(other.cells[cell]))
+  spec unlike =
+    range_list(0, cell_count).count(cell => @cells[cell].is_plainly_unlike(other.cells[cell]))
   claim result == (unlike * 2 * 2 >= 12 * 12)
   claim if result { self != other }
 
   var area = 0
   for cell in 0..cell_count {
-    invariant area == 4 * range_list(0, cell).count(at => @cells[at].is_plainly_unlike(other.cells[at]))
+    invariant area
+      == 4 * range_list(0, cell).count(at => @cells[at].is_plainly_unlike(other.cells[at]))
     invariant if self == other { area == 0 }
 
     if @cells[cell].is_plainly_unlike(other.cells[cell]) { area += cell_size * cell_size }

@@ -3,6 +3,7 @@ import icons { Icon }
 import extra/sortable { Sortable }
 import ../aids
 import ../game
+import ../keys
 import ../pointing
 import ../rules/attempts { Cut, Nudge }
 import ../words
@@ -43,6 +44,8 @@ view NudgeButton(nudge: Nudge, children: view()) {
   <button
     class="icon"
     aria-label={words.nudge(nudge)}
+    data-tip={words.nudge(nudge)}
+    data-tip-keys={keys.key_of(nudge).upper_ascii()}
     disabled={not game.can_nudge(nudge)}
     on.click={game.nudge_chosen(nudge)}
   >

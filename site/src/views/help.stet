@@ -14,7 +14,7 @@ pub view Help() {
       <section>
         <h2>"How to play"</h2>
         <p>
-          "The owner has drawn two plans of one room. Cut turntables into the first, and turn them until it looks like the second."
+          "The owner has drawn two plans of one room. Cut turntables into the plan for visitors, and turn them until it looks like the plan for after dark."
         </p>
         <ol>
           <li><b>"Cut. "</b>"Press a peg on either plan, and drag outward."</li>
@@ -31,7 +31,7 @@ pub view Help() {
           </li>
         </ol>
         <p>
-          "Look for arcs in the second plan. The last circle is always whole, and any turns that give the same picture will do."
+          "Look for arcs in the plan for after dark. The last circle is always whole, and any turns that give the same picture will do."
         </p>
         <button class="primary" on.click={@is_open = false}>"To work"</button>
       </section>

@@ -29,7 +29,9 @@ pub view RoomLinks() {
 
 pub view CommissionMenu() {
   <menus.Menu class="ghost small" aria-label="New room">
-    view label() { <Icon name={icons.dices}/><span class="wide-only">"New room"</span> }
+    view label() {
+      <Icon name={icons.dices}/><span class="wide-only">"New room"</span>
+    }
     for count in 1..=most_turns {
       <menus.MenuItem on.click={commission(count)}>
         {count.with_noun("turn", "turns")}
