@@ -1,8 +1,10 @@
 import test_tabs { open_tab, wait }
 import ./helpers {
-  advice, color_at, drag, listed, night_plan, open_still, solve_first_room, survey, your_room,
+  advice, color_at, drag, listed, make_turn, night_plan, open_still, solve_first_room, survey,
+  your_room,
 }
 import ./rules/colors { Color }
+import ./rules/samples { turn_at }
 
 with test_tabs
 
@@ -64,4 +66,29 @@ test "the machines move once the room is solved" {
   before = survey(tab, your_room())
   wait(400ms)
   expect survey(tab, your_room()) != before
+}
+
+test "turns other than the owner's can give the same picture" {
+  tab = open_still("/?turns=2&seed=5")
+  for turn in [turn_at(5, 3, 3, 4), turn_at(9, 3, 3, 6), turn_at(9, 3, 3, 4)] {
+    make_turn(tab, turn)
+  }
+
+  wait(3s)
+  expect advice(tab).starts_with("Solved in 3 turns!")
+  owners = survey(tab, night_plan())
+  for index, color in survey(tab, your_room()) { expect not color.is_plainly_unlike(owners[index]) }
+}
+
+test "the candlestick undoes the last turn first" {
+  tab = open_still("/?turns=2&seed=5")
+  for turn in [turn_at(5, 3, 3, 4), turn_at(9, 3, 3, 10)] { make_turn(tab, turn) }
+  wait(2s)
+
+  // Only the second turntable reaches this spot, where it has put boards in place of blue stone.
+  boards = color_at(tab, your_room(), 11.2, 2.5)
+  tab.click(pull)
+  wait(1200ms)
+  stone = color_at(tab, your_room(), 11.2, 2.5)
+  expect boards.red > boards.blue and stone.red < stone.blue
 }

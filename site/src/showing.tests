@@ -23,11 +23,9 @@ fn is_unmarked(x: F64, y: F64, turns: [Turn]) -> Bool {
 }
 
 // The canvas turns pictures and the rules turn exact points, and they share no code for that.
-test "the canvas shows the plan that the rules judge" {
-  set_time_limit(2m)
-  puzzle = maker.make(Recipe { turn_count: 3, seed: 4 }).puzzle
-  turns = [turn_at(9, 7, 3, 8), turn_at(7, 3, 3, 6), turn_at(11, 5, 4, 1), turn_at(5, 7, 2, 3)]
-  tab = open_still("/?turns=3&seed=4")
+fn expect_canvas_to_show(recipe: Recipe, turns: [Turn]) {
+  puzzle = maker.make(recipe).puzzle
+  tab = open_still("/?turns={recipe.turn_count}&seed={recipe.seed}")
   for turn in turns { make_turn(tab, turn) }
   tab.press("escape")
   tab.hover("Undo")
@@ -41,8 +39,9 @@ test "the canvas shows the plan that the rules judge" {
     if not is_amid_one_color(plan, cell) { continue }
 
     // A line that's thinner than a cell, such as a joint or a rug's gold thread, can pass unseen by
-    // the rules. It can't cover all of three points round the cell.
-    expect around(3, 0.11).any(
+    // the rules. It can't cover both the cell's middle and three points round it.
+    near = [(0.0, 0.0)] + around(3, 0.11)
+    expect near.any(
       ((dx, dy)) => not color_at(tab, your_room(), x + dx, y + dy)
         .is_plainly_unlike(plan.cells[cell])
     )
@@ -52,4 +51,18 @@ test "the canvas shows the plan that the rules judge" {
   expect compared > 100
   alike = List.filled_by(cell_count, cell => plan.cells[cell] == puzzle.night.cells[cell])
   expect likeness(tab) == "{alike.count(it => it) * 100 / 6336}% alike"
+}
+
+test "the canvas shows the plan that the rules judge" {
+  set_time_limit(2m)
+  turns = [turn_at(9, 7, 3, 8), turn_at(7, 3, 3, 6), turn_at(11, 5, 4, 1), turn_at(5, 7, 2, 3)]
+  expect_canvas_to_show(Recipe { turn_count: 3, seed: 4 }, turns)
+}
+
+test "the owner's turns put the machines together as the rules have them" {
+  set_time_limit(2m)
+
+  // A wrong first turn in a corner keeps the room unsolved, so it's seen by daylight.
+  recipe = Recipe { turn_count: 4, seed: 1 }
+  expect_canvas_to_show(recipe, [turn_at(14, 9, 1, 3)] + maker.make(recipe).puzzle.answer)
 }

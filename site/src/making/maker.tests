@@ -34,3 +34,8 @@ test "the machines stand in the room after dark, and are wholly behind the walls
     expect not footprint(machine).any(point => parlor.has(carry(way_back, point)))
   }
 }
+
+test "in a room of several turns, their order always matters" {
+  puzzle = make(Recipe { turn_count: each(2, 3), seed: u32(each(0..40)) }).puzzle
+  expect not puzzle.judge(puzzle.answer.reversed()).is_solved()
+}
