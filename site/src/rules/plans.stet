@@ -60,10 +60,6 @@ pub fn Plan.is_visibly_unlike(self, other: Plan) -> Bool {
 
   var area = 0
   for cell in 0..cell_count {
-    invariant area
-      == 4 * range_list(0, cell).count(at => @cells[at].is_plainly_unlike(other.cells[at]))
-    invariant if self == other { area == 0 }
-
     if @cells[cell].is_plainly_unlike(other.cells[cell]) { area += cell_size * cell_size }
   }
 

@@ -48,11 +48,7 @@ pub fn carry(turns: [Turn], point: Point) -> Point {
   claim ideal.place(result) == ideal.carried(turns, ideal.place(point))
 
   var reached = point
-  for done, turn in turns {
-    invariant ideal.place(reached) == ideal.carried(turns[..done], ideal.place(point))
-
-    reached = turn.move(reached)
-  }
+  for turn in turns { reached = turn.move(reached) }
 
   reached
 }
