@@ -81,6 +81,18 @@ test "a friend who opens a new room's address gets the same room" {
   expect room_name(friend) == name and survey(friend, night_plan()) == plan
 }
 
+// The address and the notebook are written out, as a friend or an earlier visit would have them.
+test "a game saved in a commissioned room still solves the room at that address" {
+  tab = open_blank_tab()
+  first = `{"circle":{"column":7,"row":3,"radius":3},"steps":6}`
+  second = `{"circle":{"column":3,"row":4,"radius":3},"steps":8}`
+  tab.store(:local, "notebook", `{"entries":{"2-1524":{"turns":[` + "{first},{second}" + `]}}}`)
+  tab.visit("/?turns=2&seed=1524")
+  expect room_name(tab) == "Commission No. 1524" and likeness(tab) == "100% alike"
+  tab.click("Start over")
+  expect likeness(tab) == "73% alike"
+}
+
 test "a bad address and a damaged notebook lead to the first room" {
   tab = open_blank_tab()
   outside = `{"circle":{"column":1,"row":1,"radius":5},"steps":3}`
