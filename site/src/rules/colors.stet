@@ -12,6 +12,9 @@ pub fn Color.new(hex: Int) -> Color {
 }
 
 pub fn Color.is_plainly_unlike(self, other: Color) -> Bool {
+  // The number is written out, so that changing `plain_contrast` alone can't change the rule.
+  spec channels = [(@red, other.red), (@green, other.green), (@blue, other.blue)]
+  claim result == (channels.sum(((a, b)) => Int(max(a, b) - min(a, b))) >= 100)
   claim if result { self != other }
 
   gap(@red, other.red) + gap(@green, other.green) + gap(@blue, other.blue) >= plain_contrast

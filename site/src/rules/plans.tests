@@ -16,6 +16,10 @@ test "a visible difference takes a square foot of plainly different color" {
   expect bare.is_visibly_unlike(floor_with_rug(0, 0, 12, 12))
   expect not bare.is_visibly_unlike(floor_with_rug(0, 0, 14, 10))
   expect not bare.is_visibly_unlike(floor_with_rug(0, 0, 99, 99, color: Color(0xe0e0e0)))
+
+  // These differ from white by 100 and by 99.
+  expect bare.is_visibly_unlike(floor_with_rug(0, 0, 12, 12, color: Color(0xdededd)))
+  expect not bare.is_visibly_unlike(floor_with_rug(0, 0, 99, 99, color: Color(0xdedede)))
 }
 
 expect cell_at(0.0, 0.0) == 0 and cell_at(191.9, 131.9) == cell_count - 1
