@@ -7,7 +7,7 @@ import ../rules/plans { Plan }
 import ../rules/puzzles { Puzzle }
 import ../rules/turntable { Turn, carry }
 import ./parlor
-import ./sketching
+import ./sketching { overlap }
 import ./workshop
 
 pub const most_turns = 6
@@ -16,10 +16,34 @@ pub type TurnCount = Int where 1 <= it <= most_turns
 pub data Recipe { turn_count: TurnCount, seed: u32 }
 
 // The parlor is whole by day, and the workshop is whole after dark.
-pub data Room { recipe: Recipe, puzzle: Puzzle, parlor: Layer, workshop: Layer }
+pub type Room {
+  pub readonly recipe: Recipe,
+  pub readonly puzzle: Puzzle,
+  pub readonly parlor: Layer,
+  pub readonly workshop: Layer,
+}
+  claim @puzzle.answer.size == @recipe.turn_count
+  // Each circle after the first overlaps an earlier one.
+  claim every later in 1..@puzzle.answer.size {
+    any earlier in 0..later {
+      overlap(@puzzle.answer[earlier].circle, @puzzle.answer[later].circle)
+    }
+  }
+  // No circle is used twice, which the hints rely on.
+  claim every later in 1..@puzzle.answer.size {
+    every earlier in 0..later {
+      @puzzle.answer[earlier].circle != @puzzle.answer[later].circle
+    }
+  }
+  // Order matters, since the same turns made last first give a visibly different plan.
+  claim if @puzzle.answer.size > 1 {
+    @puzzle.night.is_visibly_unlike(@puzzle.day.after(@puzzle.answer.reversed()))
+  }
 
 // Keeps building rooms until one passes its checks.
 pub fn make(recipe: Recipe) -> Room {
+  claim result.recipe == recipe
+
   var rng = random.stream(recipe.seed, recipe.turn_count)
   loop {
     turns = sketching.sketch(edit rng, recipe.turn_count)
@@ -41,4 +65,12 @@ fn color_by_day(by_day: Layer, by_night: Layer, turns: [Turn], point: Point) -> 
 
 fn order_matters(puzzle: Puzzle) -> Bool {
   puzzle.night.is_visibly_unlike(puzzle.day.after(puzzle.answer.reversed()))
+}
+
+// The player can't solve a room of several turns by making them in the opposite order.
+pub proof fn needs_its_order(room: Room) {
+  require room.recipe.turn_count > 1
+  claim if room.puzzle.judge(room.puzzle.answer.reversed()) returns verdict {
+    not verdict.is_solved()
+  }
 }

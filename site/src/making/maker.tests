@@ -1,5 +1,6 @@
 import ../art/shapes { Thing }
 import ../rules/plans { cell_count, middle_of }
+import ../rules/samples { floor_with_rug, turn_at }
 import ../rules/turntable { reversed }
 
 test "the same recipe gives the same room, and another seed gives another" {
@@ -38,4 +39,23 @@ test "the machines stand in the room after dark, and are wholly behind the walls
 test "in a room of several turns, their order always matters" {
   puzzle = make(Recipe { turn_count: each(2, 3), seed: u32(each(0..40)) }).puzzle
   expect not puzzle.judge(puzzle.answer.reversed()).is_solved()
+}
+
+// The maker hardly ever proposes such a puzzle, so no seed in these tests reaches that check.
+test "order doesn't matter to circles that lie apart, and does to those that cross" {
+  day = floor_with_rug(12, 54, 108, 12)
+  apart = Puzzle.checked(day, [turn_at(2, 5, 2, 3), turn_at(9, 5, 2, 3)]) else panic("discarded")
+  crossing = Puzzle.checked(day, [turn_at(4, 5, 3, 3), turn_at(7, 5, 3, 3)]) else panic("discarded")
+  expect not order_matters(apart) and order_matters(crossing)
+}
+
+// This asks the circles themselves, where the claims go by their centers and radii.
+test "each later circle shares over a square foot of floor with an earlier one" {
+  recipe = Recipe { turn_count: each(2..=most_turns), seed: each(0, 1, 1001) }
+  circles = make(recipe).puzzle.answer.map(turn => turn.circle)
+  middles = List.filled_by(cell_count, middle_of)
+  for later in 1..circles.size {
+    inside = middles.filter(point => circles[later].has(point))
+    expect circles[..later].any(earlier => inside.count(point => earlier.has(point)) > 36)
+  }
 }

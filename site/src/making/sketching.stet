@@ -11,7 +11,9 @@ const tries_per_turn = 80
 // Circles whose centers are nearer than this, in feet, have arcs that are hard to tell apart.
 const least_spacing = 3
 
-pub fn sketch(edit rng: Rng, turn_count: Int) -> List<Turn> {
+pub fn sketch(edit rng: Rng, turn_count: Size) -> List<Turn> {
+  claim result.size == turn_count
+
   var best = List<Turn>()
   for _ in 0..turn_count {
     radius = if best.is_empty() { 3 } else { radii[rng.below(radii.size)] }
@@ -43,6 +45,9 @@ fn score(turns: [Turn]) -> (Int, Int) { (-faults(turns), open_stone(turns)) }
 
 // Counts the circles that crowd an earlier one, and the later ones that overlap none.
 pub fn faults(turns: [Turn]) -> Int {
+  claim result >= 0
+  claim (result == 0) == every index in 1..turns.size { is_well_placed(turns, index) }
+
   var count = 0
   for index in 1..turns.size {
     circle = turns[index].circle
@@ -56,7 +61,28 @@ pub fn faults(turns: [Turn]) -> Int {
   count
 }
 
+pub spec fn is_well_placed(turns: [Turn], index: Int) -> Bool {
+  require 0 <= index < turns.size
+
+  circle = turns[index].circle
+  (every earlier in 0..index { squared_distance(circle, turns[earlier].circle) >= 3 * 3 })
+    and any earlier in 0..index { overlap(turns[earlier].circle, circle) }
+}
+
+// Whether two circles reach more than a foot into each other.
+pub spec fn overlap(a: Circle, b: Circle) -> Bool {
+  reach = a.radius + b.radius - 1
+  squared_distance(b, a) < reach * reach
+}
+
+// From center to center, in square feet.
+spec fn squared_distance(a: Circle, b: Circle) -> Int {
+  (a.column - b.column) * (a.column - b.column) + (a.row - b.row) * (a.row - b.row)
+}
+
 fn is_nearer_than(feet: Int, a: Circle, b: Circle) -> Bool {
+  claim result == (squared_distance(a, b) < feet * feet)
+
   a.center().minus(b.center()).is_within(feet * foot)
 }
 
