@@ -16,7 +16,7 @@ pub var attempt = Attempt.of(notebook.turns_in(@room.recipe))
 pub var history = undo.History<Attempt>.new()
 
 pub live turns = @attempt.turns()
-pub live verdict = @room.puzzle.judge(@turns)
+pub live verdict = @room.puzzle.judge(@attempt.turns())
 pub live is_solved = @verdict.is_solved()
 
 // An address that names no room leads to the first one that's still to be solved.

@@ -15,7 +15,11 @@ pub fn Attempt.of(turns: [Turn]) -> Attempt {
   attempt
 }
 
-pub fn Attempt.turns(self) -> List<Turn> { @cuts.map(cut => cut.turn) }
+pub fn Attempt.turns(self) -> List<Turn> {
+  claim result.size <= most_cuts
+
+  @cuts.map(cut => cut.turn)
+}
 
 pub fn Attempt.is_full(self) -> Bool { @cuts.size == most_cuts }
 

@@ -4,7 +4,9 @@
 // round. So a point is kept as a walk from the plan's corner: so many inches at each of four
 // headings, which are 0°, 30°, 60° and 90° clockwise from east. Turning such a walk gives another,
 // and no two walks end at the same place, so nothing is ever rounded and `==` is exact.
+import ./bounds
 import ./ideal
+import ./root_three
 
 const half_root_three = 0.8660254037844386
 
@@ -28,6 +30,16 @@ pub fn Point.y(self) -> F64 {
   F64(@at_90) + F64(@at_60) * half_root_three + F64(@at_30) / 2.0
 }
 
+// The same as `x` and `y` rounded down, but with no float to err near a whole inch.
+pub fn Point.whole_inches(self) -> (Int, Int) {
+  claim bounds.is_in_box(ideal.place(self), result.0, result.1, result.0 + 1, result.1 + 1)
+
+  (
+    (2 * @at_0 + @at_60 + root_three.rounded_down(@at_30)).floor_div(2),
+    (2 * @at_90 + @at_30 + root_three.rounded_down(@at_60)).floor_div(2),
+  )
+}
+
 pub fn Point.plus(self, other: Point) -> Point {
   Point {
     at_0: @at_0 + other.at_0,
@@ -46,9 +58,15 @@ pub fn Point.minus(self, other: Point) -> Point {
   }
 }
 
+// The fourth powers of much longer lengths would overflow.
+fn is_short(inches: Int) -> Bool { -20_000 <= inches <= 20_000 }
+
 // Whether the point is less than this far from the origin. By the law of cosines, the square of its
 // distance is `whole + roots * √3`, and squaring again leaves only whole numbers to compare.
 pub fn Point.is_within(self, distance: Int) -> Bool {
+  require is_short(@at_0) and is_short(@at_30) and is_short(@at_60) and is_short(@at_90)
+  require is_short(distance)
+  claim never panics
   claim result == ideal.place(self).is_within(distance)
 
   (a, b, c, d) = (@at_0, @at_30, @at_60, @at_90)

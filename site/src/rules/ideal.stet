@@ -31,7 +31,7 @@ pub spec fn Place.is_within(self, distance: Int) -> Bool {
   3 * roots * roots.abs() < room * room.abs()
 }
 
-spec fn from_center(circle: Circle, spot: Place) -> Place {
+pub spec fn from_center(circle: Circle, spot: Place) -> Place {
   spot.shifted(-circle.column * foot, -circle.row * foot)
 }
 

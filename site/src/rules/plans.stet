@@ -1,12 +1,17 @@
 // A floor plan as the rules see it: the color in the middle of each two-inch cell.
+import ./bounds
 import ./colors { Color }
 import ./geometry { Point }
+import ./ideal
 import ./turntable { Turn, carry, columns, foot, reversed, rows }
 
 pub const cell_size = 2
 pub const cells_across = columns * foot / cell_size
 pub const cells_down = rows * foot / cell_size
 pub const cell_count = cells_across * cells_down
+
+// A point's numbers grow with each turn, and this many turns are proved not to overflow them.
+const longest_list = 50
 
 // Cells are numbered in reading order.
 pub type Cell = Int where 0 <= it < cell_count
@@ -16,10 +21,11 @@ pub fn middle_of(cell: Cell) -> Point {
 }
 
 // Returns none for a place that's off the plan.
-pub fn cell_at(x: F64, y: F64) -> Cell? {
-  across = try (x / F64(cell_size)).floor().to_int(0, cells_across - 1)
-  down = try (y / F64(cell_size)).floor().to_int(0, cells_down - 1)
-  down * cells_across + across
+fn cell_at(x: Int, y: Int) -> Cell? {
+  claim (result is not none) == (0 <= x < columns * foot and 0 <= y < rows * foot)
+
+  if not (0 <= x < columns * foot and 0 <= y < rows * foot) { return none }
+  y / cell_size * cells_across + x / cell_size
 }
 
 pub data Plan { cells: List<Color> } where cells.size == cell_count
@@ -28,15 +34,31 @@ pub fn Plan.painted_by(color_at: fn(Point) -> Color) -> Plan {
   Plan { cells: List.filled_by(cell_count, cell => color_at(middle_of(cell))) }
 }
 
-fn Plan.color_at(self, point: Point) -> Color {
-  @cells[cell_at(point.x(), point.y()) else panic("a turn took some floor off the plan")]
+// Where these turns take the middle of a cell, in whole inches.
+fn inch_reached(turns: [Turn], cell: Cell) -> (Int, Int) {
+  require turns.size <= longest_list
+  claim never panics
+  claim 0 <= result.0 < columns * foot and 0 <= result.1 < rows * foot
+
+  middle = middle_of(cell)
+  proof bounds.stays_on_plan(turns, ideal.place(middle))
+  carry(turns, middle).whole_inches()
 }
 
 // How the plan looks after these turns. Each cell is traced back through all of them at once, since
 // rounding to a cell after each turn would smear the picture.
 pub fn Plan.after(self, turns: [Turn]) -> Plan {
+  require turns.size <= longest_list
+  claim never panics
+  claim terminates
+
   way_back = reversed(turns)
-  Plan.painted_by(point => @color_at(carry(way_back, point)))
+  cells = List.filled_by(cell_count, cell => {
+    (x, y) = inch_reached(way_back, cell)
+    @cells[cell_at(x, y) else panic("a turn took some floor off the plan")]
+  })
+
+  Plan { cells }
 }
 
 // The cells whose colors differ at all.

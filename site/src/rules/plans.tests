@@ -11,6 +11,12 @@ test "turns and then their reverse leave every cell as it was" {
   expect plan.after(turns + reversed(turns)) == plan
 }
 
+test "the longest list of the largest circles, against the plan's edges, keeps all the floor" {
+  corners = [turn_at(5, 5, 5, 1), turn_at(11, 6, 5, 5), turn_at(11, 5, 5, 7), turn_at(5, 6, 5, 11)]
+  bare = floor_with_rug(0, 0, 0, 0)
+  expect bare.after(List.filled_by(longest_list, index => corners[index % 4])) == bare
+}
+
 test "a visible difference takes a square foot of plainly different color" {
   bare = floor_with_rug(0, 0, 0, 0)
   expect bare.is_visibly_unlike(floor_with_rug(0, 0, 12, 12))
@@ -22,5 +28,5 @@ test "a visible difference takes a square foot of plainly different color" {
   expect not bare.is_visibly_unlike(floor_with_rug(0, 0, 99, 99, color: Color(0xdedede)))
 }
 
-expect cell_at(0.0, 0.0) == 0 and cell_at(191.9, 131.9) == cell_count - 1
-expect cell_at(-0.1, 5.0) is none and cell_at(192.0, 5.0) is none and cell_at(5.0, 132.0) is none
+expect cell_at(0, 0) == 0 and cell_at(191, 131) == cell_count - 1
+expect cell_at(-1, 5) is none and cell_at(192, 5) is none and cell_at(5, 132) is none

@@ -1,4 +1,5 @@
 // A puzzle is two plans, and the owner's turns that change the first into the second.
+import ./attempts { most_cuts }
 import ./plans { Cell, Plan, cell_count }
 import ./turntable { Turn }
 
@@ -9,6 +10,8 @@ pub type Puzzle {
   pub readonly night: Plan,
   pub readonly answer: List<Turn>,
 }
+  // The player has enough turntables to make the owner's turns.
+  claim @answer.size <= most_cuts
   claim @night == @day.after(@answer)
   claim @day.is_visibly_unlike(@night)
   claim every index in 0..@answer.size {
@@ -20,6 +23,9 @@ fn without(turns: [Turn], index: Int) -> List<Turn> { turns[..index] + turns[ind
 // Discards the puzzle if its turns cancel out, or if it would look the same without one of them.
 // Later turns can move a difference but can't hide it, so each turn also shows when it's made.
 pub fn Puzzle.checked(day: Plan, answer: [Turn]) -> Puzzle? {
+  proved require answer.size <= most_cuts
+  claim never panics
+
   spec every_turn_shows = every index in 0..answer.size {
     day.after(answer).is_visibly_unlike(day.after(without(answer, index)))
   }
@@ -55,6 +61,8 @@ pub fn Verdict.percent_alike(self) -> Int {
 
 // Any turns that make the room look like the second plan solve it, and not just the owner's.
 pub fn Puzzle.judge(self, turns: [Turn]) -> Verdict {
+  proved require turns.size <= most_cuts
+  claim never panics
   claim result.is_solved() == (@day.after(turns) == @night)
   claim if turns == @answer { result.is_solved() }
 

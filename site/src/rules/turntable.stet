@@ -1,5 +1,6 @@
 // Turntables, and what turning them does to the floor.
 import json { Json }
+import ./bounds
 import ./ideal
 import ./geometry { Point, Steps, opposite }
 
@@ -43,12 +44,20 @@ pub fn Turn.move(self, point: Point) -> Point {
   point.minus(@circle.center()).turned(@steps).plus(@circle.center())
 }
 
-// Where a list of turns, made in order, takes the bit of floor that's at a point.
-pub fn carry(turns: [Turn], point: Point) -> Point {
+// Where a list of turns, made in order, takes the bit of floor that's at a point. It's inline so
+// that a caller with a short list can prove that it doesn't overflow.
+pub inline fn carry(turns: [Turn], point: Point) -> Point {
   claim ideal.place(result) == ideal.carried(turns, ideal.place(point))
 
   var reached = point
-  for turn in turns { reached = turn.move(reached) }
+  for made, turn in turns {
+    invariant if bounds.is_small_after(0, ideal.place(point)) {
+      bounds.is_small_after(made, ideal.place(reached))
+    }
+
+    proof bounds.legs_grow_slowly(made, turn, ideal.place(reached))
+    reached = turn.move(reached)
+  }
 
   reached
 }
@@ -60,30 +69,40 @@ pub fn reversed(turns: [Turn]) -> List<Turn> {
   turns.reversed().map(turn => turn.reversed())
 }
 
+// These hold wherever the code returns, and `Plan.after` is proved to keep within that.
+
 pub proof fn moves_nothing_outside(turn: Turn, point: Point) {
-  claim if not turn.circle.has(point) { turn.move(point) == point }
+  claim if turn.move(point) returns moved and not turn.circle.has(point) { moved == point }
 }
 
 // The center only spins where it stands.
 pub proof fn moves_everything_inside(turn: Turn, point: Point) {
   require turn.steps != 0 and point != turn.circle.center()
-  claim if turn.circle.has(point) { turn.move(point) != point }
+  claim if turn.move(point) returns moved and turn.circle.has(point) { moved != point }
 }
 
 pub proof fn stays_in_its_circle(turn: Turn, point: Point) {
-  claim turn.circle.has(turn.move(point)) == turn.circle.has(point)
+  claim if turn.move(point) returns moved and turn.circle.has(moved) returns is_inside {
+    is_inside == turn.circle.has(point)
+  }
 
   ideal.stays_inside(turn, ideal.place(point))
 }
 
 // The line between any two points of a turntable turns by the same angle, so nothing is bent.
 pub proof fn moves_in_one_piece(turn: Turn, a: Point, b: Point) {
-  require turn.circle.has(a) and turn.circle.has(b)
-  claim turn.move(a).minus(turn.move(b)) == a.minus(b).turned(turn.steps)
+  claim if turn.move(a) returns moved_a
+      and turn.move(b) returns moved_b
+      and turn.circle.has(a)
+      and turn.circle.has(b) {
+    moved_a.minus(moved_b) == a.minus(b).turned(turn.steps)
+  }
 }
 
 pub proof fn reversing_restores(turns: [Turn], point: Point) {
-  claim carry(reversed(turns), carry(turns, point)) == point
+  claim if carry(turns, point) returns there and carry(reversed(turns), there) returns back {
+    back == point
+  }
 
   ideal.reversing_restores(turns, reversed(turns), ideal.place(point))
 }

@@ -50,5 +50,7 @@ test "turns agree with trigonometry" (drawn: List<Drawn>, across: Across, down: 
 
     point = turn.move(point)
     expect point.x().is_near(x, 0.000001) and point.y().is_near(y, 0.000001)
+    expect point.whole_inches()
+      == (point.x().floor().to_int_clamped(), point.y().floor().to_int_clamped())
   }
 }
