@@ -50,6 +50,12 @@ pub spec fn carried(turns: [Turn], spot: Place) -> Place {
   moved(last, carried(turns[..turns.size - 1], spot))
 }
 
+// Where the floor that these turns leave at a spot came from.
+pub spec fn traced(turns: [Turn], spot: Place) -> Place {
+  last = turns.last() else return spot
+  traced(turns[..turns.size - 1], moved(last.reversed(), spot))
+}
+
 pub spec fn is_reverse(back: [Turn], turns: [Turn]) -> Bool {
   back.size == turns.size
     and every i in 0..turns.size { back[i] == turns[turns.size - 1 - i].reversed() }
@@ -101,5 +107,39 @@ pub proof fn reversing_restores(turns: [Turn], back: [Turn], spot: Place) {
     first_turn_comes_first(back, carried(turns, spot))
     reversed_turn_undoes(last, carried(earlier, spot))
     reversing_restores(earlier, back[1..], spot)
+  }
+}
+
+pub proof fn reverse_traces(turns: [Turn], back: [Turn], spot: Place) {
+  require is_reverse(back, turns)
+  claim carried(back, spot) == traced(turns, spot)
+
+  if turns.last() is some(last) {
+    first_turn_comes_first(back, spot)
+    reverse_traces(turns[..turns.size - 1], back[1..], moved(last.reversed(), spot))
+  }
+}
+
+pub proof fn tracing_finds_the_start(turns: [Turn], spot: Place) {
+  claim traced(turns, carried(turns, spot)) == spot
+
+  if turns.last() is some(last) {
+    earlier = turns[..turns.size - 1]
+    reversed_turn_undoes(last, carried(earlier, spot))
+    tracing_finds_the_start(earlier, spot)
+  }
+}
+
+// Making the first few of the reversed turns is the same as never making the last few.
+pub proof fn unwinds(turns: [Turn], back: [Turn], undone: Int, spot: Place) {
+  require is_reverse(back, turns) and 0 <= undone <= turns.size
+  claim traced(turns + back[..undone], spot) == traced(turns[..turns.size - undone], spot)
+
+  if undone > 0 {
+    turn = turns[turns.size - undone]
+    prove (turns + back[..undone])[..turns.size + undone - 1] == turns + back[..undone - 1]
+    prove back[undone - 1].reversed() == turn
+    unwinds(turns, back, undone - 1, moved(turn, spot))
+    reversed_turn_undoes(turn, spot)
   }
 }

@@ -4,6 +4,13 @@ test "a quarter turn takes a rug from east of the center to south of it" {
   expect floor_with_rug(66, 56, 12, 8).after([turn_at(5, 5, 2, 3)]) == floor_with_rug(56, 66, 8, 12)
 }
 
+// Turned back by 30° about (60, 60), the point (71, 61) is at (70.03, 55.37).
+test "a cell takes the color of the cell that its middle came from" {
+  plan = Plan.painted_by(point => Color(point.at_0 * 256 + point.at_90))
+  turned = plan.after([turn_at(5, 5, 2, 1)])
+  expect turned.cells[cell_at(71, 61) else panic("it's on the plan")] == Color(71 * 256 + 55)
+}
+
 test "turns and then their reverse leave every cell as it was" {
   plan = Plan.painted_by(point => Color(point.at_0 * 256 + point.at_90))
   turns = [turn_at(5, 5, 5, 1), turn_at(11, 6, 5, 7), turn_at(8, 4, 4, 10), turn_at(7, 7, 3, 5)]
