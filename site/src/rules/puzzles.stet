@@ -17,17 +17,22 @@ pub type Puzzle {
   claim every index in 0..@answer.size {
     @night.is_visibly_unlike(@day.after(without(@answer, index)))
   }
+  claim every index in 0..@answer.size {
+    @day.after(@answer[..index]).is_visibly_unlike(@day.after(@answer[..index + 1]))
+  }
 
 fn without(turns: [Turn], index: Int) -> List<Turn> { turns[..index] + turns[index + 1..] }
 
-// Discards the puzzle if its turns cancel out, or if it would look the same without one of them.
-// Later turns can move a difference but can't hide it, so each turn also shows when it's made.
+// Discards the puzzle if its turns cancel out, if it would look the same without one of them, or if
+// one doesn't show when it's made. Those last two aren't quite the same, since a later turn can set
+// a difference askew, where it covers a few more cells or a few less.
 pub fn Puzzle.checked(day: Plan, answer: [Turn]) -> Puzzle? {
   proved require answer.size <= most_cuts
   claim never panics
 
   spec every_turn_shows = every index in 0..answer.size {
     day.after(answer).is_visibly_unlike(day.after(without(answer, index)))
+      and day.after(answer[..index]).is_visibly_unlike(day.after(answer[..index + 1]))
   }
 
   claim (result is not none) == (every_turn_shows and day.is_visibly_unlike(day.after(answer)))
@@ -35,8 +40,17 @@ pub fn Puzzle.checked(day: Plan, answer: [Turn]) -> Puzzle? {
 
   night = day.after(answer)
   if not day.is_visibly_unlike(night) { return none }
+  var before = day
+  proof plans.no_turns_change_nothing(day)
   for index in 0..answer.size {
+    invariant before == day.after(answer[..index])
+
+    made = if index == answer.size - 1 { night } else { day.after(answer[..index + 1]) }
+    prove before.is_visibly_unlike(made)
+      == day.after(answer[..index]).is_visibly_unlike(day.after(answer[..index + 1]))
+    if not before.is_visibly_unlike(made) { return none }
     if not night.is_visibly_unlike(day.after(without(answer, index))) { return none }
+    before = made
   }
 
   Puzzle { day, night, answer }

@@ -1,4 +1,4 @@
-import ./samples { floor_with_rug, turn_at }
+import ./samples { black, floor_with_rug, turn_at }
 
 // The rug is a foot square, just east of the peg at (5, 5).
 const day = floor_with_rug(66, 54, 12, 12)
@@ -21,6 +21,19 @@ test "a turn is judged by what's in its circle when it's made, and not by the fi
   beside = turn_at(7, 5, 2, 6)
   expect Puzzle.checked(day, [beside]) is not none
   expect Puzzle.checked(day, [half, beside]) is none
+}
+
+// The half turn moves a rug of 17 cells, so it changes 34, which is just under a square foot. The
+// next turn sets that rug askew, where it covers the middles of more cells.
+test "a turn that doesn't show when it's made is discarded, even if it shows at the end" {
+  var rugs = floor_with_rug(120, 54, 12, 12)
+  small = floor_with_rug(62, 54, 8, 8).differences(floor_with_rug(0, 0, 0, 0)) + [27 * 96 + 35]
+  for cell in small { rugs.cells[cell] = black }
+  askew = turn_at(7, 5, 5, 1)
+  expect rugs.after([half]).differences(rugs).size == 34
+  expect rugs.after([half, askew]).is_visibly_unlike(rugs.after([askew]))
+  expect Puzzle.checked(rugs, [askew]) is not none
+  expect Puzzle.checked(rugs, [half, askew]) is none
 }
 
 test "turns that cancel out are discarded, and so is having none" {
