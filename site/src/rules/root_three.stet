@@ -13,7 +13,9 @@ pub fn rounded_down(roots: Int) -> Int {
   claim not is_below(roots, result) and is_below(roots, result + 1)
   claim result.abs() <= 2 * roots.abs()
 
-  if roots >= 0 { (3 * roots * roots).isqrt() } else { -(3 * roots * roots - 1).isqrt() - 1 }
+  // Most of the floor hasn't been turned, and has no √3 in it.
+  if roots == 0 { return 0 }
+  if roots > 0 { (3 * roots * roots).isqrt() } else { -(3 * roots * roots - 1).isqrt() - 1 }
 }
 
 pub proof fn stays_below(roots: Int, limit: Int, higher: Int) {
