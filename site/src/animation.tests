@@ -1,9 +1,11 @@
-import test_tabs { open_tab, wait }
+import test_tabs { BrowserTab, open_tab, wait }
 import ./helpers {
   advice, color_at, drag, listed, make_turn, night_plan, open_still, solve_first_room, survey,
   your_room,
 }
+import ./making/maker { Recipe }
 import ./rules/colors { Color }
+import ./rules/plans { Plan, cells_across }
 import ./rules/samples { turn_at }
 
 with test_tabs
@@ -91,4 +93,54 @@ test "the candlestick undoes the last turn first" {
   wait(1200ms)
   stone = color_at(tab, your_room(), 11.2, 2.5)
   expect boards.red > boards.blue and stone.red < stone.blue
+}
+
+// By day or night, wood is more red than blue, and stone is the other way about.
+fn is_warm(color: Color) -> Bool { color.red > color.blue }
+
+// Which of these plans your room is most like. The survey looks 7 inches across and 5 down in each
+// square foot.
+fn likeliest(tab: BrowserTab, plans: [Plan]) -> Int? {
+  seen = survey(tab, your_room())
+  misses = plans.map(plan => {
+    List
+      .filled_by(seen.size, square => {
+        cell = (square / 16 * 6 + 2) * cells_across + square % 16 * 6 + 3
+        is_warm(seen[square]) != is_warm(plan.cells[cell])
+      })
+      .count(it => it)
+  })
+
+  misses.find(try misses.min())
+}
+
+test "a room of five turns swivels back through each earlier plan to the parlor, and out again" {
+  set_time_limit(2m)
+  puzzle = maker.make(Recipe { turn_count: 5, seed: 2 }).puzzle
+  stages = List.filled_by(6, made => puzzle.day.after(puzzle.answer[..made]))
+  tab = open_still("/?turns=5&seed=2")
+  parlor = survey(tab, your_room())
+  for turn in puzzle.answer { make_turn(tab, turn) }
+  wait(2s)
+  workshop = survey(tab, night_plan())
+  expect survey(tab, your_room()) == workshop
+
+  tab.click(pull)
+  wait(100ms)
+  for made in reverse 0..5 {
+    wait(1100ms)
+    expect likeliest(tab, stages) == made
+  }
+
+  wait(2s)
+  expect survey(tab, your_room()) == parlor
+  tab.click(pull)
+  wait(100ms)
+  for made in 1..=5 {
+    wait(1100ms)
+    expect likeliest(tab, stages) == made
+  }
+
+  wait(2s)
+  expect survey(tab, your_room()) == workshop
 }

@@ -73,5 +73,7 @@ pub fn largest_radius(column: Int, row: Int) -> Int {
 
 // The same angle by the shorter way round, which is negative if that's counterclockwise.
 pub fn shorter_way(steps: Steps) -> Int {
+  claim -6 < result <= 6 and result.floor_mod(12) == steps
+
   if steps > half_turn { steps - steps_around } else { steps }
 }

@@ -143,3 +143,11 @@ pub proof fn unwinds(turns: [Turn], back: [Turn], undone: Int, spot: Place) {
     reversed_turn_undoes(turn, spot)
   }
 }
+
+pub proof fn skips_unturned(turns: [Turn], kept: Int, spot: Place) {
+  require 0 <= kept <= turns.size
+  require every index in kept..turns.size { turns[index].steps == 0 }
+  claim traced(turns, spot) == traced(turns[..kept], spot)
+
+  if kept < turns.size { skips_unturned(turns[..turns.size - 1], kept, spot) }
+}

@@ -1,6 +1,8 @@
 // How the picture catches up with the game. Nothing here decides whether a room is solved.
-import ./attempts { shorter_way }
+import ./attempts { most_cuts, shorter_way }
 import ./geometry { Steps, half_turn, steps_around }
+import ./plans { Plan }
+import ./turntable { Turn, reversed }
 
 pub const seconds_per_turn = 1.1
 
@@ -20,6 +22,17 @@ pub data Motion {
 }
 
 pub fn Motion.advance(edit self, goal: Goal, seconds: F64) {
+  spec end = F64(goal.angles.size)
+  spec is_swiveling = goal.is_solved
+    and 0.0 <= old @unwound <= end
+    and 0.0 <= seconds <= 1000.0
+    and goal.angles.size <= most_cuts
+
+  // The room only goes the way that the candlestick sent it, and no further than either end.
+  claim if is_swiveling { @is_unwinding == old @is_unwinding }
+  claim if is_swiveling and @is_unwinding { old @unwound <= @unwound <= end }
+  claim if is_swiveling and not @is_unwinding { 0.0 <= @unwound <= old @unwound }
+
   @angles = Map.of(goal.angles.keys(), id => (id, @next_angle(id, goal.angles[id], seconds)))
   count = F64(goal.angles.size)
   if not goal.is_solved { (@unwound, @is_unwinding) = (0.0, false) }
@@ -56,6 +69,46 @@ fn toward(now: F64, goal: F64, most: F64) -> F64 { goal.clamp(now - most, now + 
 
 // The angle of one of `count` turns, while the candlestick has the room partly unwound.
 pub fn Motion.swiveled(self, index: Int, count: Int, steps: Steps) -> F64 {
-  made = (F64(count - index) - @unwound).clamp(0.0, 1.0)
+  // A turn stays as it was made until all those after it are undone, and is then undone itself.
+  claim if 0 <= index < count <= most_cuts and @unwound <= F64(count - index - 1) {
+    result == F64(shorter_way(steps))
+  }
+
+  claim if @unwound >= F64(count - index) { result == 0.0 }
+
+  if @unwound >= F64(count - index) { return 0.0 }
+  if @unwound <= F64(count - index - 1) { return F64(shorter_way(steps)) }
+  made = F64(count - index) - @unwound
   F64(shorter_way(steps)) * made * made * (3.0 - 2.0 * made)
+}
+
+// Whenever the candlestick has undone a whole number of turns, the turns that it has `drawn` give
+// the plan that making so many of the reversed list would. So once it has undone them all, they
+// give the first plan.
+pub proof fn follows_the_reversed_list(
+  plan: Plan,
+  turns: [Turn],
+  undone: Int,
+  drawn: [Turn],
+  all: [Turn],
+  motion: Motion,
+) {
+  require 0 <= undone <= turns.size <= most_cuts and motion.unwound == F64(undone)
+  require all == turns + reversed(turns)[..undone]
+  require drawn.size == turns.size
+  require every index, turn in turns {
+    drawn[index].circle == turn.circle
+      and F64(shorter_way(drawn[index].steps)) == motion.swiveled(index, turns.size, turn.steps)
+  }
+
+  claim plan.after(drawn) == plan.after(all)
+  claim if undone == turns.size { plan.after(drawn) == plan }
+
+  kept = turns.size - undone
+  prove every index in 0..kept { drawn[index] == turns[index] }
+  prove every index in kept..turns.size { drawn[index].steps == 0 }
+  prove drawn[..kept] == turns[..kept]
+  plans.unturned_circles_change_nothing(plan, drawn, kept)
+  plans.reversing_unwinds(plan, turns, undone, all)
+  plans.no_turns_change_nothing(plan)
 }

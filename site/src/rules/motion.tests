@@ -26,3 +26,31 @@ test "a room that's no longer solved stops swiveling" {
   motion.advance(goal_of([], false), 0.02)
   expect motion == Motion {}
 }
+
+type Count = Int where 1 <= it <= most_cuts
+type FrameMs = Int where 1 <= it <= 100
+type Event = pull | frame(FrameMs)
+
+// A frame of 100 ms makes an eleventh of a turn, whose fastest part is 0.82 of a step.
+test "however it's pulled, one turntable moves at a time, smoothly, and the room ends at rest" (
+  count: Count,
+  steps: Steps,
+  events: List<Event>,
+) {
+  goal = goal_of(List.filled(count, F64(steps)), true)
+  var motion = Motion { angles: goal.angles }
+  for event in events + List.filled(count * 11 + 10, Event.frame(100)) {
+    before = List.filled_by(count, index => motion.swiveled(index, count, steps))
+    match event {
+      :pull => motion.is_unwinding = not motion.is_unwinding
+      :frame(ms) => motion.advance(goal, F64(ms) / 1000.0)
+    }
+
+    angles = List.filled_by(count, index => motion.swiveled(index, count, steps))
+    expect angles.count(angle => angle != 0.0 and angle != F64(shorter_way(steps))) <= 1
+    for index, angle in angles { expect (angle - before[index]).abs() < 0.82 }
+  }
+
+  expect motion.unwound == if motion.is_unwinding { F64(count) } else { 0.0 }
+  expect motion.is_settled(goal) and motion.is_workshop(goal) == not motion.is_unwinding
+}

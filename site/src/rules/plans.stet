@@ -157,6 +157,18 @@ pub proof fn changes_nothing_outside(plan: Plan, turns: [Turn], cell: Cell) {
 
 pub proof fn no_turns_change_nothing(plan: Plan) { claim plan.after([]) == plan }
 
+pub proof fn unturned_circles_change_nothing(plan: Plan, turns: [Turn], kept: Int) {
+  require 0 <= kept <= turns.size <= longest_list
+  require every index in kept..turns.size { turns[index].steps == 0 }
+  claim plan.after(turns) == plan.after(turns[..kept])
+
+  prove every cell: Cell {
+    plan.after(turns).cells[cell] == plan.after(turns[..kept]).cells[cell]
+  } by {
+    ideal.skips_unturned(turns, kept, middle(cell))
+  }
+}
+
 // `all` is some turns, and then the first few of their reverse.
 pub proof fn reversing_unwinds(plan: Plan, turns: [Turn], undone: Int, all: [Turn]) {
   require 0 <= undone <= turns.size and all.size <= longest_list
