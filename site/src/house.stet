@@ -81,6 +81,10 @@ pub fn recipe_from(turns: Str?, seed: Str?) -> Recipe? {
   Recipe { turn_count: try TurnCount.of(try turns?.to_int()), seed: try u32.of(try seed?.to_int()) }
 }
 
+pub proof fn reads_every_recipe_back(recipe: Recipe) {
+  claim recipe_from("{recipe.turn_count}", "{recipe.seed}") == recipe
+}
+
 expect after(chambers[0].recipe) == chambers[1].recipe and after(chambers[8].recipe) is none
 expect recipe_from("3", "41") == Recipe { turn_count: 3, seed: 41 }
 expect recipe_from("7", "1") is none and recipe_from("1", "-1") is none

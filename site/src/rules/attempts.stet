@@ -10,13 +10,21 @@ pub data Cut { key id: Int, turn: Turn }
 pub data Attempt { cuts: List<Cut> = [], chosen: Int? = none } where cuts.size <= most_cuts
 
 pub fn Attempt.of(turns: [Turn]) -> Attempt {
+  claim if turns.size <= most_cuts { result.turns() == turns }
+
   var attempt = Attempt {}
-  for turn in turns { attempt.add(turn) }
+  for added, turn in turns {
+    invariant if turns.size <= most_cuts { attempt.turns() == turns[..added] }
+
+    attempt.add(turn)
+  }
+
   attempt
 }
 
 pub fn Attempt.turns(self) -> List<Turn> {
-  claim result.size <= most_cuts
+  claim result.size == @cuts.size and result.size <= most_cuts
+  claim every place, cut in @cuts { result[place] == cut.turn }
 
   @cuts.map(cut => cut.turn)
 }
@@ -27,6 +35,14 @@ pub fn Attempt.chosen_cut(self) -> Cut? { @cuts.first_where(cut => cut.id == @ch
 
 // Adds a turn after the others and chooses it, unless the floor can take no more.
 pub fn Attempt.add(edit self, turn: Turn) {
+  claim if old @cuts.size == 8 {
+    self == old self
+  } else {
+    @chosen is some(id)
+      and @cuts == old @cuts + [Cut { id, turn }]
+      and every cut in old @cuts { cut.id != id }
+  }
+
   if @is_full() { return }
   id = (@cuts.map(cut => cut.id).max() else 0) + 1
   @cuts.push(Cut { id, turn })

@@ -21,7 +21,11 @@ pub type Puzzle {
     @day.after(@answer[..index]).is_visibly_unlike(@day.after(@answer[..index + 1]))
   }
 
-fn without(turns: [Turn], index: Int) -> List<Turn> { turns[..index] + turns[index + 1..] }
+fn without(turns: [Turn], index: Int) -> List<Turn> {
+  claim if 0 <= index < turns.size { result == turns.without(index) }
+
+  turns[..index] + turns[index + 1..]
+}
 
 // Discards the puzzle if its turns cancel out, if it would look the same without one of them, or if
 // one doesn't show when it's made. Those last two aren't quite the same, since a later turn can set
