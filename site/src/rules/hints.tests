@@ -6,7 +6,10 @@ type Column = Int where 3 <= it <= 7
 type Angle = Int where 0 <= it <= 2
 type Guesses = List<(Column, Angle)> where it.size <= most_cuts
 
-const answer: List<Turn> = [turn_at(5, 5, 3, 1), turn_at(3, 5, 3, 2), turn_at(6, 5, 3, 1)]
+const three_turns: List<Turn> = [turn_at(5, 5, 3, 1), turn_at(3, 5, 3, 2), turn_at(6, 5, 3, 1)]
+
+// The longest answer leaves the player only two turntables to spare.
+const six_turns = three_turns + [turn_at(7, 5, 3, 2), turn_at(4, 5, 3, 1), turn_at(9, 5, 3, 2)]
 
 fn obey(edit turns: List<Turn>, hint: Hint) {
   match hint {
@@ -22,7 +25,7 @@ fn obey(edit turns: List<Turn>, hint: Hint) {
   }
 }
 
-fn expect_hints_to_lead_home(take turns: List<Turn>) {
+fn expect_hints_to_lead_home(answer: [Turn], take turns: List<Turn>) {
   for _ in 0..most_cuts + 3 * answer.size {
     obey(edit turns, next(answer, turns, turns.size < most_cuts) else break)
     expect turns.size <= most_cuts
@@ -32,11 +35,15 @@ fn expect_hints_to_lead_home(take turns: List<Turn>) {
 }
 
 test "obeying the hints leads to the owner's turns from anywhere" (guesses: Guesses) {
-  expect_hints_to_lead_home(guesses.map(((column, steps)) => turn_at(column, 5, 3, steps)))
+  expect_hints_to_lead_home(
+    each(three_turns, six_turns),
+    guesses.map(((column, steps)) => turn_at(column, 5, 3, steps)),
+  )
 }
 
 test "a full floor is cleared before anything more is cut" {
-  expect_hints_to_lead_home(List.filled(most_cuts, each(answer[0], turn_at(9, 9, 1, 1))))
+  answer = each(three_turns, six_turns)
+  expect_hints_to_lead_home(answer, List.filled(most_cuts, each(answer[0], turn_at(9, 9, 1, 1))))
 }
 
-expect next(answer, answer, true) is none
+expect next(three_turns, three_turns, true) is none
