@@ -13,12 +13,7 @@ pub fn Attempt.of(turns: [Turn]) -> Attempt {
   claim if turns.size <= most_cuts { result.turns() == turns }
 
   var attempt = Attempt {}
-  for added, turn in turns {
-    invariant if turns.size <= most_cuts { attempt.turns() == turns[..added] }
-
-    attempt.add(turn)
-  }
-
+  for turn in turns { attempt.add(turn) }
   attempt
 }
 

@@ -57,25 +57,17 @@ proof fn circle_fits_its_square(spot: Place, radius: Int) {
 
   Place { a, b, c, d } = spot
   (x_whole, y_whole) = (2 * a + c, 2 * d + b)
-  roots = a * b + b * c + c * d
-  room = radius * radius - (a * a + b * b + c * c + d * d + a * c + b * d)
-  prove is_below(roots, room)
-  root_three.scales(roots, room, 4)
   leg_is_shorter(x_whole, b, y_whole, c, 2 * radius)
   leg_is_shorter(-x_whole, -b, y_whole, c, 2 * radius)
   leg_is_shorter(y_whole, c, x_whole, b, 2 * radius)
   leg_is_shorter(-y_whole, -c, x_whole, b, 2 * radius)
-  root_three.negates(-b, 2 * radius + x_whole)
-  root_three.negates(-c, 2 * radius + y_whole)
 }
 
 proof fn circles_lie_on_plan(circle: Circle, spot: Place) {
   require ideal.is_inside(circle, spot)
   claim is_on_plan(spot)
 
-  (x, y, radius) = (circle.column * foot, circle.row * foot, circle.radius * foot)
-  circle_fits_its_square(ideal.from_center(circle, spot), radius)
-  prove is_in_box(spot, x - radius, y - radius, x + radius, y + radius)
+  circle_fits_its_square(ideal.from_center(circle, spot), circle.radius * foot)
 }
 
 pub proof fn stays_on_plan(turns: [Turn], spot: Place) {

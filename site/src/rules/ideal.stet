@@ -115,7 +115,6 @@ pub proof fn reverse_traces(turns: [Turn], back: [Turn], spot: Place) {
   claim carried(back, spot) == traced(turns, spot)
 
   if turns.last() is some(last) {
-    first_turn_comes_first(back, spot)
     reverse_traces(turns[..turns.size - 1], back[1..], moved(last.reversed(), spot))
   }
 }
@@ -137,8 +136,6 @@ pub proof fn unwinds(turns: [Turn], back: [Turn], undone: Int, spot: Place) {
 
   if undone > 0 {
     turn = turns[turns.size - undone]
-    prove (turns + back[..undone])[..turns.size + undone - 1] == turns + back[..undone - 1]
-    prove back[undone - 1].reversed() == turn
     unwinds(turns, back, undone - 1, moved(turn, spot))
     reversed_turn_undoes(turn, spot)
   }

@@ -187,5 +187,4 @@ pub proof fn reversing_restores(plan: Plan, turns: [Turn], all: [Turn]) {
   claim plan.after(all) == plan
 
   reversing_unwinds(plan, turns, turns.size, all)
-  no_turns_change_nothing(plan)
 }

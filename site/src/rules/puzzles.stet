@@ -45,7 +45,6 @@ pub fn Puzzle.checked(day: Plan, answer: [Turn]) -> Puzzle? {
   night = day.after(answer)
   if not day.is_visibly_unlike(night) { return none }
   var before = day
-  proof plans.no_turns_change_nothing(day)
   for index in 0..answer.size {
     invariant before == day.after(answer[..index])
 
@@ -84,5 +83,7 @@ pub fn Puzzle.judge(self, turns: [Turn]) -> Verdict {
   claim result.is_solved() == (@day.after(turns) == @night)
   claim if turns == @answer { result.is_solved() }
 
-  Verdict { wrong_cells: @day.after(turns).differences(@night) }
+  wrong_cells = @day.after(turns).differences(@night)
+  prove if wrong_cells.first() is some(cell) { wrong_cells.has(cell) }
+  Verdict { wrong_cells }
 }

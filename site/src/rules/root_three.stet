@@ -28,10 +28,6 @@ pub proof fn has_no_roots(limit: Int) {
   claim is_below(0, limit) == (0 < limit)
 }
 
-pub proof fn negates(roots: Int, limit: Int) {
-  claim if is_below(roots, limit) { not is_below(-roots, -limit) }
-}
-
 // (whole + roots * √3)² is never negative.
 pub proof fn squares(whole: Int, roots: Int) {
   claim not is_below(2 * whole * roots, -whole * whole - 3 * roots * roots)
@@ -48,13 +44,10 @@ proof fn separates(low_roots: Int, low: Int, high_roots: Int, high: Int) {
     (not is_below(high_roots, high) or low * high_roots < high * low_roots)
       and (is_below(-high_roots, -high) or low * high_roots <= high * low_roots)
   }
-
-  if low_roots > 0 and high_roots > 0 {
-    scales(low_roots, low, high_roots)
-    scales(high_roots, high, low_roots)
-  }
 }
 
+// Two comparisons can be added. Whatever the signs, a sum that came out the other way would put two
+// of these fractions in the wrong order.
 pub proof fn adds(roots: Int, limit: Int, more_roots: Int, more: Int) {
   require not is_below(roots, limit) and not is_below(more_roots, more)
   claim not is_below(roots + more_roots, limit + more)
