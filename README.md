@@ -22,20 +22,32 @@ The house has nine rooms, of one to five turns. "New room" makes another of up t
 
 A circle has its center on a peg and a radius of one to five feet, and lies within the plan. Its rim stays still. An angle is a whole number of 30° steps. The floor takes up to eight turntables.
 
-**Proved**, for every call that returns:
-
-- A turn moves nothing outside its circle. If its angle isn't zero, it moves every point inside but the center. The inside turns in one piece, and nothing crosses the rim.
-- For any list of turns, making them last first and each the other way puts every point back exactly. Points are kept as four whole numbers, so even a turn of 30° rounds nothing.
-- No puzzle exists whose two plans look alike, or whose second plan would look the same with one of its turns left out. The maker proposes puzzles at random and this is checked on each. What's proved is that nothing gets past that check, and that it refuses nothing else.
-- A room counts as solved just when your plan and the second have the same color in every cell. So the owner's turns always solve it, and so do any others that give the same picture. Only a solved room is 100% alike.
-
 The rules see a plan as the colors in the middles of its two-inch cells, so they can miss a sliver that's thinner than that. A difference is *visible* if it covers a square foot in all, in colors whose red, green and blue differ by 100 or more in total.
+
+**Proved:**
+
+- **A turn** moves nothing outside its circle. If its angle isn't zero, it moves every point inside but the center. The inside turns in one piece, and nothing crosses the rim.
+- **Reversing:** making a list of turns last first and each the other way puts every point back exactly. Points are kept as four whole numbers, so even a turn of 30° rounds nothing.
+- **Plans:** after some turns, each cell has the color of the cell that its middle came from. A turn changes no cell whose middle is outside its circle, and a list of turns followed by its reverse leaves every cell as it was.
+- **No overflow:** turning a plan by up to 50 turns can't overflow, or take floor off the plan. So checking a puzzle and judging the player never panic, and the page never asks either about more than eight turns.
+- **Every turn shows.** A puzzle's two plans are visibly different, in just the sense above. Each turn makes a visible difference when it's made, and so would leaving it out. The maker proposes puzzles at random and this is checked on each. What's proved is that nothing gets past that check, and that it refuses nothing else.
+- **Order matters.** A room has the number of turns that was asked for, and never uses a circle twice. Each circle after the first reaches more than a foot into an earlier one. If there are several turns, making them in the opposite order gives a visibly different plan, and doesn't solve the room. The overlaps and the order are checked on each room too, and nothing gets past that. Other changes of order may still solve it.
+- **Solving:** a room counts as solved just when your plan and the second have the same color in every cell. So the owner's turns always solve it, and so do any others that give the same picture. Only a solved room is 100% alike.
+- **The candlestick** undoes one turn at a time, the last first, and never goes the wrong way or past either end. Each time that it has undone one, its angles give the plan that so much of the reversed list would, and at the end they give the first plan.
+
+**Where the proofs stop:**
+
+- The rules about points hold for every call that returns, and those about plans for lists of up to 50 turns, counting any reversed ones. A longer list, or a point whose numbers pass 20,000 inches, is refused at run time by a panic.
+- The reversed turns are added to the list, and all of it is applied to the first plan. Turning the second plan's cells back would round them twice, and the program never does that.
+- They take it on trust that the whole-number arithmetic is real geometry, and they say nothing of what's drawn.
+- Nothing proves that the maker ever finishes, or that it can't panic while it furnishes a room.
 
 **Only tested:**
 
-- That the whole-number arithmetic agrees with sines and cosines, and that a plan's cells take their colors from the right places.
-- That the canvas shows the plan that the rules judge, and that the candlestick undoes the last turn first and ends at the first plan.
-- That the maker finds a room for a seed, that each turn shows at the moment when it's made, that order matters in a room of several turns, and that the machines are behind the walls by day.
+- That the whole-number arithmetic agrees with sines and cosines.
+- That the canvas shows the plan that the rules judge. That the page draws the candlestick's angles, and that a swivel is smooth and comes to its end.
+- That the maker finds a room for a seed, and that the machines are behind the walls by day.
+- That an address always gives the same room. The tests pin the house's nine addresses and answers, and the color of every cell in those rooms and 64 commissioned ones.
 - That following the hints leads to the owner's turns.
 - Dragging, the keys, Undo, saving, addresses and the layout on a phone.
 
@@ -45,11 +57,11 @@ Nothing checks what the sounds are like.
 
 It's all in site/src.
 
-- **rules/** has no page in it. Begin with geometry.stet, turntable.stet and puzzles.stet. ideal.stet has the model that the geometry is proved against.
+- **rules/** has no page in it. Begin with geometry.stet, turntable.stet and puzzles.stet. ideal.stet has the model that the geometry is proved against, and bounds.stet proves that the floor stays on the plan and its numbers stay small.
 - **making/** builds a room from a seed. The parlor is furnished as it stands by day. The workshop is fitted out as it stands after dark and then turned backward, which is why its machines are in pieces until the room is solved.
 - **art/** has the furniture and the machines, as shapes that both the rules and **drawing/** read.
 - The files at the top hold the page's state, and **views/** has its markup.
 
-An address or a saved game holds only a room's seed and its number of turns. So a change to making/, or to the sizes of things in art/, can change the rooms, and house.tests notices if three of the house's answers change.
+An address or a saved game holds only a room's seed and its number of turns. So a change to making/, to the sizes or colors of things in art/, or to what `Puzzle.checked` discards can change the rooms. house.tests notices that, unless it's only a rare room that changes.
 
 The page uses Stet's look, icons, sortable list, undo, dialog, menu, tooltips and shortcuts. It leaves out extra/zoomable and extra/gestures, since a drag on a plan cuts a circle and both plans have to stay in view, and toasts, since advice and hints stay in one line under the plans for as long as they apply.
