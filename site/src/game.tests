@@ -71,6 +71,22 @@ test "two tabs in different rooms keep each other's work" {
     and listed(second) == ["1 G6, radius 3 not turned"]
 }
 
+test "a tab that was left open in a room doesn't erase the turns made there since" {
+  (forgotten, other) = (open_still(), open_still())
+  forgotten.hide()
+  make_turn(other, turn_at(4, 4, 2, 1))
+  make_turn(other, turn_at(9, 5, 4, 9))
+  other.close()
+  forgotten.show()
+  forgotten.click("New circle")
+  forgotten.reload()
+  expect listed(forgotten) == [
+    "1 D4, radius 2 30° clockwise",
+    "2 I5, radius 4 90° counterclockwise",
+    "3 H6, radius 3 not turned",
+  ]
+}
+
 test "a friend who opens a new room's address gets the same room" {
   tab = open_tab("/")
   tab.click("New room")
