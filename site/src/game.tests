@@ -1,3 +1,4 @@
+import random
 import test_tabs { BrowserTab, css, open_blank_tab, open_tab, wait }
 import ./helpers {
   likeness, listed, make_turn, night_plan, open_still, solve_first_room, survey, your_room,
@@ -85,6 +86,32 @@ test "a tab that was left open in a room doesn't erase the turns made there sinc
     "2 I5, radius 4 90° counterclockwise",
     "3 H6, radius 3 not turned",
   ]
+}
+
+// A change is made to the turns that a tab shows, so a tab that's behind would erase some.
+test "whatever three tabs do, each shows the turns that were last left in its room" {
+  set_time_limit(2m)
+  tabs = List.filled_by(3, _ => open_still())
+  keys = ["n", "n", "n", "e", "s", "down", "c", "x", "ctrl+z", "ctrl+z", "ctrl+shift+z"]
+  var rng = random.new(1), left_in = Map<Text, List<Text>>()
+  for _ in 0..80 {
+    tab = tabs[rng.below(tabs.size)]
+    match rng.below(12) {
+      0 => tab.reload()
+      1 => tab.click("I, The Front Parlor")
+      2 => tab.click("III, The Library")
+      else => {
+        tab.press(keys[rng.below(keys.size)])
+        left_in[room_name(tab)] = listed(tab)
+      }
+    }
+
+    for other in tabs {
+      expect listed(other) == (left_in.get(room_name(other)) else [])
+    }
+  }
+
+  expect left_in.size == 2
 }
 
 test "a friend who opens a new room's address gets the same room" {
