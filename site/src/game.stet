@@ -18,6 +18,7 @@ pub var history = undo.History<Attempt>.new()
 pub live turns = @attempt.turns()
 pub live verdict = @room.puzzle.judge(@attempt.turns())
 pub live is_solved = @verdict.is_solved()
+live saved_turns = notebook.turns_in(@room.recipe)
 
 // An address that names no room leads to the first one that's still to be solved.
 fn wanted_recipe() -> Recipe {
@@ -37,9 +38,21 @@ task follow_address {
   if @addressed is none { router.replace(house.address_of(recipe)) }
 }
 
+// What another tab does in this room is a step for Undo here too. Clearing the history instead
+// would leave no way back to the turns that this tab was showing.
+task follow_other_tabs {
+  restart on @saved_turns
+
+  if @saved_turns != @turns {
+    theirs = Attempt.of(@saved_turns)
+    @history.record(replace(edit @attempt, theirs))
+  }
+}
+
 fn save() { notebook.write(@room.recipe, @turns, @is_solved) }
 
-// Every change to the turntables comes through here, and is one step for Undo.
+// Every change that the player makes to the turntables comes through here, and is one step for
+// Undo.
 pub fn commit(next: Attempt) {
   before = replace(edit @attempt, next)
   if next.cuts == before.cuts { return }

@@ -1,5 +1,5 @@
 import random
-import test_tabs { BrowserTab, css, open_blank_tab, open_tab, wait }
+import test_tabs { BrowserTab, css, open_blank_tab, open_tab, role, wait }
 import ./helpers {
   likeness, listed, make_turn, night_plan, open_still, solve_first_room, survey, your_room,
 }
@@ -86,6 +86,28 @@ test "a tab that was left open in a room doesn't erase the turns made there sinc
     "2 I5, radius 4 90° counterclockwise",
     "3 H6, radius 3 not turned",
   ]
+}
+
+test "Undo brings back a solved room that another tab has started over" {
+  (first, second) = (open_still(), open_still())
+  solve_first_room(first)
+  second.click("Start over")
+  second.close()
+  expect listed(first) == []
+  first.click("Undo")
+  first.reload()
+  expect likeness(first) == "100% alike"
+}
+
+test "turns that can't be saved stay on the floor, whatever another tab saves" {
+  (first, second) = (open_still(), open_still("/?turns=2&seed=5"))
+  first.click("New circle")
+  first.set_storage_full(true)
+  first.click("Make smaller")
+  expect first.is_visible(role(:alert))
+  first.set_storage_full(false)
+  second.click("New circle")
+  expect listed(first) == ["1 H6, radius 2 not turned"]
 }
 
 // A change is made to the turns that a tab shows, so a tab that's behind would erase some.
