@@ -1,3 +1,4 @@
+import ../art/machines
 import ../art/shapes { Thing }
 import ../rules/plans { cell_count, middle_of }
 import ../rules/samples { floor_with_rug, turn_at }
@@ -34,6 +35,13 @@ test "the machines stand in the room after dark, and are wholly behind the walls
     expect footprint(machine).any(parlor.has)
     expect not footprint(machine).any(point => parlor.has(carry(way_back, point)))
   }
+}
+
+// The first turns proposed for these bring in just enough stone for two lanterns.
+test "a workshop has more in it than lanterns" {
+  (turn_count, seed) = each((2, 2786), (3, 9525), (4, 19_072))
+  room = make(Recipe { turn_count, seed: u32(seed) })
+  expect room.workshop.machines().any(thing => thing.figure != machines.lantern())
 }
 
 test "in a room of several turns, their order always matters" {
