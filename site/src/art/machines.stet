@@ -14,6 +14,8 @@ pub fn small() -> List<Figure> {
   [drafting_table(), cauldron(), batteries(), dynamo(), anvil()]
 }
 
+pub fn is_machine(figure: Figure) -> Bool { large().has(figure) or small().has(figure) }
+
 fn workbench() -> Figure {
   marks = [
     box(0, 0, 34, 15, oak, corner: 1),

@@ -1,6 +1,7 @@
 // The maker, who builds a room from a seed. The same recipe always gives the same room.
 import random
 import ../art/layers { Layer }
+import ../art/machines
 import ../rules/colors { Color }
 import ../rules/geometry { Point }
 import ../rules/plans { Plan }
@@ -35,6 +36,8 @@ pub type Room {
       @puzzle.answer[earlier].circle != @puzzle.answer[later].circle
     }
   }
+  // The workshop has a machine in it, and not only lanterns and stores.
+  claim any thing in @workshop.things { machines.is_machine(thing.figure) }
   // Order matters, since the same turns made last first give a visibly different plan.
   claim if @puzzle.answer.size > 1 {
     @puzzle.night.is_visibly_unlike(@puzzle.day.after(@puzzle.answer.reversed()))
