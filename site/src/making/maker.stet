@@ -54,7 +54,10 @@ pub fn make(recipe: Recipe) -> Room {
     (by_day, by_night) = (parlor.furnish(edit rng), workshop.fit_out(edit rng, turns))
     day = Plan.painted_by(point => color_by_day(by_day, by_night, turns, point))
     puzzle = Puzzle.checked(day, turns) else continue
+
+    // Two things have to move or glow, and they can't both be lanterns.
     if by_night.machines().size < 2 { continue }
+    if not by_night.things.any(thing => machines.is_machine(thing.figure)) { continue }
     if turns.size > 1 and not order_matters(puzzle) { continue }
     return Room { recipe, puzzle, parlor: by_day, workshop: by_night }
   }
