@@ -46,4 +46,10 @@ test "a full floor is cleared before anything more is cut" {
   expect_hints_to_lead_home(answer, List.filled(most_cuts, each(answer[0], turn_at(9, 9, 1, 1))))
 }
 
+test "of two turntables on one circle, the hint is to remove the wrong one" {
+  (wrong, right) = (turn_at(9, 3, 3, 1), turn_at(9, 3, 3, 10))
+  expect next([right], [wrong, right], true) == :remove(0)
+  expect next([right], [right, wrong], true) == :remove(1)
+}
+
 expect next(three_turns, three_turns, true) is none
