@@ -29,11 +29,9 @@ pub fn next(answer: [Turn], turns: [Turn], can_cut: Bool) -> Hint? {
 
   // The last turn is the easiest to see in the plan, so the hints work backward from there.
   for wanted in reverse answer {
-    if turns.first_where(turn => turn.circle == wanted.circle) is some(found) {
-      if found != wanted { return :turn(wanted) }
-    } else if can_cut {
-      return :cut(wanted.circle)
-    }
+    if turns.has(wanted) { continue }
+    if turns.any(turn => turn.circle == wanted.circle) { return :turn(wanted) }
+    if can_cut { return :cut(wanted.circle) }
   }
 
   for place, turn in turns {
