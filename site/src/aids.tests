@@ -33,6 +33,14 @@ test "the butler's hints, one at a time, solve a room" {
   expect likeness(tab) == "100% alike" and tab.is_disabled("Ring for a hint")
 }
 
+test "the chalk stays when the circle that's to be moved onto it fills the floor" {
+  tab = open_still()
+  click_times(tab, "New circle", 7)
+  expect_hint(tab, "I have chalked a circle for you, at G3, radius 3.")
+  tab.click("New circle")
+  expect color_at(tab, night_plan(), 4, 3) == Color(0xc9f3ff)
+}
+
 test "the differences are tinted inside the owner's circle, and not outside it" {
   tab = open_still()
   (inside, outside) = (color_at(tab, your_room(), 8.1, 3.85), color_at(tab, your_room(), 10.5, 5.5))
