@@ -2,6 +2,7 @@ import test_tabs { BrowserTab, css, wait }
 import ./helpers {
   advice, click_times, color_at, drag, likeness, make_turn, night_plan, open_still, your_room,
 }
+import ./rules/attempts { most_cuts }
 import ./rules/colors { Color }
 import ./rules/samples { turn_at }
 
@@ -39,6 +40,33 @@ test "the chalk stays when the circle that's to be moved onto it fills the floor
   expect_hint(tab, "I have chalked a circle for you, at G3, radius 3.")
   tab.click("New circle")
   expect color_at(tab, night_plan(), 4, 3) == Color(0xc9f3ff)
+}
+
+fn follow_hint(tab: BrowserTab, keys: Str) {
+  tab.press("h")
+  said = advice(tab)
+  expect said.starts_with("The butler")
+  for key in keys.split(' ') {
+    expect advice(tab) == said
+    tab.press(key)
+  }
+}
+
+test "however many turntables are on the floor, each hint stays until the keys have followed it" {
+  set_time_limit(5m)
+  spare = each(0..most_cuts)
+  tab = open_still()
+  for _ in 0..spare {
+    tab.press("n")
+    tab.press("e")
+  }
+
+  follow_hint(tab, "n up up up left")
+  expect not advice(tab).starts_with("The butler")
+  follow_hint(tab, "e e e e e e")
+  expect not advice(tab).starts_with("The butler")
+  for _ in 0..spare { follow_hint(tab, "c x") }
+  expect advice(tab).starts_with("Solved in 1 turn!")
 }
 
 test "the differences are tinted inside the owner's circle, and not outside it" {
