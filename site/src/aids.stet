@@ -5,14 +5,19 @@ import ./rules/hints { Hint }
 pub var shows_differences = false
 var asked: Hint? = none
 
-live next_hint = if game.is_solved {
-  none
+live next_hint = due_hint(can_cut: not game.attempt.is_full())
+
+// A hint stays until it has been followed, and a different one has to be asked for. Chalk stays on
+// a full floor too, since a turntable can still be moved onto it.
+pub live hint = if @asked == @next_hint or @asked == due_hint(can_cut: true) {
+  @asked
 } else {
-  hints.next(game.room.puzzle.answer, game.turns, not game.attempt.is_full())
+  none
 }
 
-// A hint stays until it has been followed, and the next one has to be asked for.
-pub live hint = if @asked == @next_hint { @asked } else { none }
+fn due_hint(can_cut: Bool) -> Hint? {
+  if game.is_solved { none } else { hints.next(game.room.puzzle.answer, game.turns, can_cut) }
+}
 
 task enter_room {
   restart on game.room.recipe
