@@ -48,6 +48,15 @@ test "a second finger is ignored, and an interrupted touch leaves nothing behind
   expect listed(tab) == [] and tab.is_disabled("Undo")
 }
 
+test "a palm that the device rejects doesn't drop the circle that's being cut" {
+  tab = open_tab("/")
+  hold(tab, your_room(), (7.0, 5.0), (10.0, 5.0))
+  tab.finger_down(your_room(), 400, 300)
+  tab.cancel_touch()
+  tab.pointer_up()
+  expect listed(tab) == ["1 G5, radius 3 not turned"]
+}
+
 test "Undo in the middle of a drag drops the drag" {
   tab = open_tab("/")
   drag(tab, your_room(), (7.0, 3.0), (10.0, 3.0))
