@@ -57,6 +57,28 @@ test "a palm that the device rejects doesn't drop the circle that's being cut" {
   expect listed(tab) == ["1 G5, radius 3 not turned"]
 }
 
+test "whatever a finger does on either plan, a drag with the mouse ends as it would have" {
+  set_time_limit(2m)
+  (from, to, turns) = each(
+    ((11.0, 5.0), (13.0, 5.0), "1 E5, radius 2 not turned; 2 K5, radius 2 not turned"),
+    ((5.0, 3.0), (7.0, 5.0), "1 E5, radius 2 90° clockwise"),
+    ((5.0, 5.0), (8.0, 6.0), "1 H6, radius 2 not turned"),
+  )
+  plan = each(your_room(), night_plan())
+  tab = open_tab("/")
+  drag(tab, your_room(), (5.0, 5.0), (7.0, 5.0))
+  hold(tab, your_room(), from, to)
+  for is_interrupted in [false, true] {
+    tab.finger_down(plan, 400, 300)
+    tab.finger_move(plan, 500, 100)
+    if is_interrupted { tab.cancel_touch() } else { tab.finger_up() }
+    expect listed(tab).join("; ") == turns
+  }
+
+  tab.pointer_up()
+  expect listed(tab).join("; ") == turns
+}
+
 test "Undo in the middle of a drag drops the drag" {
   tab = open_tab("/")
   drag(tab, your_room(), (7.0, 3.0), (10.0, 3.0))
