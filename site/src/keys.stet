@@ -76,7 +76,7 @@ fn run(action: Action) {
     :nudge(nudge) => game.nudge_chosen(nudge)
     :choose_next => game.choose_next()
     :remove => game.remove_chosen()
-    :let_go => if pointing.drag is none { game.choose(none) } else { pointing.cancel() }
+    :let_go => if pointing.drag is none { game.choose(none) } else { pointing.drop_drag() }
     :undo => game.go_back()
     :redo => game.go_forward()
     :hint => aids.ask_for_hint()

@@ -63,6 +63,10 @@ pub fn lift(pointer: Int) {
   if finished is some(done) { game.commit(done.outcome(game.attempt)) }
 }
 
-pub fn cancel() { @press = none }
+pub fn cancel(pointer: Int) {
+  if @press?.pointer == pointer { drop_drag() }
+}
+
+pub fn drop_drag() { @press = none }
 
 pub fn leave() { @hover = none }

@@ -31,7 +31,7 @@ pub view PlanCanvas(side: Side, scene: Scene, label: Str) {
     on.pointerdown={if event.button == 0 { pointing.begin(event.id, side, spot_of(event)) }}
     on.pointermove={pointing.follow(event.id, side, spot_of(event))}
     on.pointerup={pointing.lift(event.id)}
-    on.pointercancel={pointing.cancel()}
+    on.pointercancel={pointing.cancel(event.id)}
     on.pointerleave={pointing.leave()}
     on.mount={@pen = element.get_context("2d")}
   ></canvas>
