@@ -84,6 +84,12 @@ test "a phone shows both plans at once, and nothing spills off the side" {
   expect not tab.overflows_horizontally(css("html"))
 }
 
+test "a phone on its side shows a whole plan" {
+  tab = open_tab("/")
+  tab.resize(667, 375)
+  expect tab.bounding_box(your_room()).height <= 375.0
+}
+
 test "no run of clicks and keys makes the page panic" {
   set_time_limit(2m)
   tab = open_tab("/")
