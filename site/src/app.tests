@@ -90,6 +90,24 @@ test "a phone on its side shows a whole plan" {
   expect tab.bounding_box(your_room()).height <= 375.0
 }
 
+// The widths include those on either side of where the layout changes, which is 704.
+const widths = [320, 375, 412, 568, 667, 704, 705, 844, 1024, 1920]
+const heights = [320, 375, 553, 720, 1080]
+
+test "in a window of any shape, both plans can be seen at once, at a fair size" {
+  set_time_limit(2m)
+  tab = open_tab("/")
+  for width in widths {
+    for height in heights {
+      tab.resize(width, height)
+      (yours, owners) = (tab.bounding_box(your_room()), tab.bounding_box(night_plan()))
+      expect (yours.y - owners.y).abs() + yours.height <= F64(height)
+      expect min(yours.width, owners.width) >= 0.4 * F64(min(width, height))
+      expect not tab.overflows_horizontally(css("html"))
+    }
+  }
+}
+
 test "no run of clicks and keys makes the page panic" {
   set_time_limit(2m)
   tab = open_tab("/")
