@@ -239,14 +239,18 @@ dialog.help {
   .rooms { order: 1; width: 100% }
   .rooms a { flex: 1; width: auto; max-width: 2.6rem }
   .room-heading p, .guidance { font-size: 0.95rem }
-  .plans, .below { grid-template-columns: 1fr }
-
-  /* The plan that's being worked on goes next to its controls. */
-  .plans figure:first-child { order: 1 }
-
+  .below { grid-template-columns: 1fr }
   .bench { padding-inline: 0.5rem }
   .turns li { flex: 0 0 calc(50% - 0.25rem) }
   button.turn { column-gap: 0.3rem; padding-inline: 0 0.2rem; font-size: 0.9rem }
   button.turn b { width: 1.2rem; line-height: 1.2rem }
   button.turn small { font-size: 0.7rem }
+}
+
+/* One plan goes above the other, and the window's height limits their width so that both fit. */
+@media (max-width: 44rem) and (orientation: portrait) {
+  .plans { grid-template-columns: min(100%, (100svh - 4rem) * 0.7); justify-content: center }
+
+  /* The plan that's being worked on goes next to its controls. */
+  .plans figure:first-child { order: 1 }
 }
