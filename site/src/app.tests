@@ -108,6 +108,14 @@ test "in a window of any shape, both plans can be seen at once, at a fair size" 
   }
 }
 
+test "on a phone, the help begins at its top and its words fill its width" {
+  tab = open_tab("/")
+  tab.resize(360, 640)
+  tab.click("How to play")
+  expect tab.bounding_box(css(".help ol")).width > 250.0
+  expect tab.bounding_box(css(".help h2")).y > 0.0
+}
+
 test "no run of clicks and keys makes the page panic" {
   set_time_limit(2m)
   tab = open_tab("/")
