@@ -116,6 +116,25 @@ test "on a phone, the help begins at its top and its words fill its width" {
   expect tab.bounding_box(css(".help h2")).y > 0.0
 }
 
+// Someone with a keyboard has a narrow window too if they zoom in, so it always lists the keys.
+test "in a window of any shape, the help opens at its top, and each part has room" {
+  set_time_limit(2m)
+  tab = open_tab("/")
+  for width in widths {
+    for height in [320, 720] {
+      tab.resize(width, height)
+      tab.click("How to play")
+      expect tab.bounding_box(css(".help h2")).y >= tab.bounding_box(css(".help")).y
+      for part in [css(".help ol"), css(".help dl")] {
+        expect tab.bounding_box(part).width >= 220.0
+      }
+
+      expect not tab.overflows_horizontally(css(".help"))
+      tab.click("To work")
+    }
+  }
+}
+
 test "no run of clicks and keys makes the page panic" {
   set_time_limit(2m)
   tab = open_tab("/")
