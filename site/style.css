@@ -216,7 +216,7 @@ button.turn {
 
 dialog.help {
   display: flex;
-  flex-flow: row;
+  flex-flow: row wrap;
   gap: 2.5rem;
   width: min(52rem, 100% - 1.5rem);
   max-width: none;
@@ -224,9 +224,10 @@ dialog.help {
   background: var(--panel);
   color: var(--parchment);
 
-  section { display: grid; flex: 2; align-content: start; gap: 0.9rem; margin: 0 }
-  section:first-child { flex: 3 }
+  section { display: grid; flex: 2 16rem; align-content: start; gap: 0.9rem; margin: 0 }
+  section:first-child { flex: 3 24rem }
   h2, b { color: var(--brass) }
+  h2 { outline: none }
   ol { display: grid; gap: 0.5rem; margin: 0 }
   button { justify-self: start }
   dl { font-size: 0.9rem }

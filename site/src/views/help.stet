@@ -12,7 +12,8 @@ pub view Help() {
   if @is_open {
     <dialog.Dialog class="help" aria-label="How to play" on.close={@is_open = false}>
       <section>
-        <h2>"How to play"</h2>
+        // The focus would otherwise go to the button, and scroll a short window past the words.
+        <h2 tabindex="-1" autofocus>"How to play"</h2>
         <p>
           "The owner has drawn two plans of one room. Cut turntables into the plan for visitors, and turn them until it looks like the plan for after dark."
         </p>
@@ -35,7 +36,7 @@ pub view Help() {
         </p>
         <button class="primary" on.click={@is_open = false}>"To work"</button>
       </section>
-      <section class="wide-only">
+      <section>
         <h3>"Keys"</h3>
         <shortcuts.Sheet commands={keys.commands}/>
       </section>
