@@ -25,7 +25,7 @@ pub view Help() {
           </li>
           <li>
             <b>"Order. "</b>
-            "Turntables turn one after another. Drag their cards to change which goes first."
+            "Turntables turn one after another. Drag their cards to change which goes first. With the keys, Tab to a card's dots, and press Space, the arrows and Space again."
           </li>
           <li>
             <b>"Pull. "</b>"When the plans match, the candlestick swivels the room back and forth."
