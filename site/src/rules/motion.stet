@@ -76,10 +76,30 @@ pub fn Motion.swiveled(self, index: Int, count: Int, steps: Steps) -> F64 {
 
   claim if @unwound >= F64(count - index) { result == 0.0 }
 
+  // On the way, it's always between those two angles.
+  claim if 0 <= index < count <= most_cuts and 0.0 <= @unwound {
+    is_on_the_way(result, F64(shorter_way(steps)))
+  }
+
   if @unwound >= F64(count - index) { return 0.0 }
   if @unwound <= F64(count - index - 1) { return F64(shorter_way(steps)) }
-  made = F64(count - index) - @unwound
-  F64(shorter_way(steps)) * made * made * (3.0 - 2.0 * made)
+  (angle, made) = (F64(shorter_way(steps)), F64(count - index) - @unwound)
+  prove -6.0 <= angle <= 6.0
+  prove if 0 <= index < count <= most_cuts { F64(count - index - 1) == F64(count - index) - 1.0 }
+  prove if 0 <= index < count <= most_cuts and 0.0 <= @unwound { 0.0 <= made <= 1.00001 }
+  eased(angle, made)
+}
+
+// A share of an angle, which starts and stops gently as the share goes from 0 to 1.
+fn eased(angle: F64, share: F64) -> F64 {
+  claim if -6.0 <= angle <= 6.0 and 0.0 <= share <= 1.00001 { is_on_the_way(result, angle) }
+
+  angle * share * share * (3.0 - 2.0 * share)
+}
+
+// Whether an angle is between zero and another, give or take rounding.
+spec fn is_on_the_way(angle: F64, end: F64) -> Bool {
+  if end >= 0.0 { -0.001 <= angle <= end + 0.001 } else { end - 0.001 <= angle <= 0.001 }
 }
 
 // Whenever the candlestick has undone a whole number of turns, the turns that it has `drawn` give
