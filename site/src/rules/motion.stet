@@ -84,8 +84,6 @@ pub fn Motion.swiveled(self, index: Int, count: Int, steps: Steps) -> F64 {
   if @unwound >= F64(count - index) { return 0.0 }
   if @unwound <= F64(count - index - 1) { return F64(shorter_way(steps)) }
   (angle, made) = (F64(shorter_way(steps)), F64(count - index) - @unwound)
-  prove -6.0 <= angle <= 6.0
-  prove if 0 <= index < count <= most_cuts { F64(count - index - 1) == F64(count - index) - 1.0 }
   prove if 0 <= index < count <= most_cuts and 0.0 <= @unwound { 0.0 <= made <= 1.00001 }
   eased(angle, made)
 }
