@@ -9,20 +9,26 @@ The owner of a mysterious house gives you two plans of one room: a parlor for vi
 
 It's written in Stet, whose pages are experimental. It has only been tried in Chromium.
 
+## Questions for the owner
+
+- **Should every change of order spoil an answer?** Two neighboring turns whose circles don't touch can be swapped, as the last two can in room VI. Forbidding that would change many rooms.
+- **Should the way onward be somewhere else?** When a room is solved, its link takes the place of the Turn buttons, so one click too many can leave before the candlestick is pulled. Back returns to the solved room.
+- **Is one saved notebook enough?** If any of it can't be read, every room starts afresh, and a browser that's killed can lose the last minute. A record for each room would avoid both, but saved games would have to be moved.
+
 ## How to play
 
 - **Cut:** press a peg on either plan, and drag outward.
-- **Turn:** drag the brass handle round. Drag a turntable's number to move it.
+- **Turn:** drag the brass handle round. Drag the chosen turntable's number to move it.
 - **Order:** turntables turn one after another, so drag their cards to change which goes first.
 - **If you're stuck,** ring for a hint or show the differences. There are buttons and keys for all of this too, and "How to play" lists the keys.
 
-The house has nine rooms, of one to five turns. "New room" makes another of up to six, and its address gives a friend the same room. The browser remembers your turns in each.
+The house has nine rooms, of one to five turns. "New room" makes another of up to six, and its address gives a friend the same room. The browser remembers your turns in each. Tabs that are in the same room keep in step, and Undo takes back another tab's change as it would your own.
 
 ## The rules
 
 A circle has its center on a peg and a radius of one to five feet, and lies within the plan. Its rim stays still. An angle is a whole number of 30° steps. The floor takes up to eight turntables.
 
-The rules see a plan as the colors in the middles of its two-inch cells, so they can miss a sliver that's thinner than that. A difference is *visible* if it covers a square foot in all, in colors whose red, green and blue differ by 100 or more in total.
+The rules see a plan as the colors in the middles of its two-inch cells, so they can miss a sliver that's thinner than that, and they take a gear for a plain disc. A difference is *visible* if it covers a square foot in all, in colors whose red, green and blue differ by 100 or more in total.
 
 **Proved:**
 
@@ -32,8 +38,10 @@ The rules see a plan as the colors in the middles of its two-inch cells, so they
 - **No overflow:** turning a plan by up to 50 turns can't overflow, or take floor off the plan. So checking a puzzle and judging the player never panic, and the page never asks either about more than eight turns.
 - **Every turn shows.** A puzzle's two plans are visibly different, in just the sense above. Each turn makes a visible difference when it's made, and so would leaving it out. The maker proposes puzzles at random and this is checked on each. What's proved is that nothing gets past that check, and that it refuses nothing else.
 - **Order matters.** A room has the number of turns that was asked for, and never uses a circle twice. Each circle after the first reaches more than a foot into an earlier one. If there are several turns, making them in the opposite order gives a visibly different plan, and doesn't solve the room. The overlaps and the order are checked on each room too, and nothing gets past that. Other changes of order may still solve it.
+- **A workshop** has at least one machine that isn't a lantern. That's checked on each room too.
 - **Solving:** a room counts as solved just when your plan and the second have the same color in every cell. So the owner's turns always solve it, and so do any others that give the same picture. Only a solved room is 100% alike.
-- **The candlestick** undoes one turn at a time, the last first, and never goes the wrong way or past either end. Each time that it has undone one, its angles give the plan that so much of the reversed list would, and at the end they give the first plan.
+- **The candlestick** never sends the room the wrong way or past either end. A turn stays as it was made until all the later ones are undone, and its angle is always between that and zero, to within a thousandth of a step. At the instant that a turn is undone, the angles give the plan that so much of the reversed list would, and at the end they give the first plan.
+- **A hint** agrees with the owner's turns. It never asks for a circle that's already cut or a turn that's already made, or to remove the only copy of one of the owner's turns.
 
 **Where the proofs stop:**
 
@@ -45,11 +53,11 @@ The rules see a plan as the colors in the middles of its two-inch cells, so they
 **Only tested:**
 
 - That the whole-number arithmetic agrees with sines and cosines.
-- That the canvas shows the plan that the rules judge. That the page draws the candlestick's angles, and that a swivel is smooth and comes to its end.
+- That the canvas shows the plan that the rules judge, within the parlor's walls. That the page draws the candlestick's angles, and that a swivel starts, is smooth and comes to its end.
 - That the maker finds a room for a seed, and that the machines are behind the walls by day.
 - That an address always gives the same room. The tests pin the house's nine addresses and answers, and the color of every cell in those rooms and 64 commissioned ones.
-- That following the hints leads to the owner's turns.
-- Dragging, the keys, Undo, saving, addresses and the layout on a phone.
+- That there's always a hint, that it stays until it's followed, and that following them leads to the owner's turns.
+- Dragging, the keys, Undo, saving, several tabs, addresses, and the layout in windows from 320 pixels up.
 
 Nothing checks what the sounds are like.
 
