@@ -1,5 +1,12 @@
+import json
+import random
 import test_tabs { BrowserTab, css, open_blank_tab, wait }
 import ../helpers { drag, likeness, listed, night_plan, open_still }
+import ../house
+import ../making/maker { Recipe }
+import ../rules/attempts { most_cuts, nudged }
+import ../rules/samples { turn_at }
+import ../rules/turntable { Turn }
 
 with test_tabs
 
@@ -91,4 +98,80 @@ test "a late click too many doesn't commission another room" {
   tab.click("Commission another like it")
   expect tab.address() != address and tab.is_visible("The owner does it in 1 turn")
   expect listed(tab) == []
+}
+
+// Each button that can solve a room, with turns that are one press of it short of these.
+fn last_presses(solution: [Turn]) -> List<(Text, List<Turn>)> {
+  (earlier, last) = (solution[..solution.size - 1], solution[solution.size - 1])
+  near = Nudge.all.filter_map(nudge => nudged(last, nudge))
+  presses = Nudge.all.filter_map(nudge => {
+    short = try near.first_where(turn => nudged(turn, nudge) == last)
+    some((Text(words.nudge(nudge)), earlier + [short]))
+  })
+
+  presses + [(Text("Remove"), solution + [turn_at(8, 6, 3, 7)])]
+}
+
+// Leaves these turns in one room, with the last of them chosen, and marks the whole house solved.
+fn store_turns(tab: BrowserTab, recipe: Recipe, turns: [Turn]) {
+  entries = Map.of(
+    house.chambers,
+    it => (
+      "{it.recipe.turn_count}-{it.recipe.seed}",
+      json.fill_raw(`{"turns":?,"was_solved":true}`, if it.recipe == recipe { turns } else { [] }),
+    ),
+  )
+
+  tab.store(:local, "notebook", json.fill(`{"entries":?}`, entries))
+}
+
+// Whatever shares a spot with the button now, the player may press it without meaning to.
+fn expect_more_presses_to_do_nothing(tab: BrowserTab, pointer: Pointer, button: Str) {
+  stood = tab.bounding_box(button)
+  (left, top) = (stood.x + 2.0, stood.y + 2.0)
+  (right, bottom) = (stood.x + stood.width - 2.0, stood.y + stood.height - 2.0)
+  address = tab.address()
+  expect likeness(tab) != "100% alike"
+  press_at(tab, pointer, ((left + right) / 2.0, (top + bottom) / 2.0))
+  expect likeness(tab) == "100% alike"
+
+  working = tab.bounding_boxes(css("a, button:enabled:not([aria-disabled=true], .candlestick)"))
+  expect working.filter(box => box.overlaps(stood)) == []
+
+  solved = tab.screen()
+  for spot in [(left, top), (right, bottom)] { press_at(tab, pointer, spot) }
+  for key in ["enter", "space"] { tab.press(key) }
+  expect tab.address() == address and tab.screen() == solved
+  expect not tab.overflows_horizontally(css("html"))
+}
+
+// The widths include those on either side of where the layout changes, which is 704.
+const windows = [
+  (320, 320), (320, 568), (360, 640), (390, 844), (412, 915), (480, 320), (568, 320), (667, 375),
+  (704, 1400), (705, 500), (768, 1024), (844, 390), (1024, 600), (1280, 800), (1920, 1080),
+]
+
+// What's on the page before the last press, and how far it's scrolled, decide what could move.
+test "whichever button solves a room, in whatever window, nothing that works takes its place" {
+  set_time_limit(5m)
+  (place, pointer) = each((0, Pointer.mouse), (4, Pointer.finger), (8, Pointer.mouse))
+  recipe = house.chambers[place].recipe
+  answer = maker.make(recipe).puzzle.answer
+  tab = open_with(pointer, "/{house.address_of(recipe)}")
+  var rng = random.new(place)
+  for (width, height) in windows {
+    tab.resize(width, height)
+    for is_removal in [false, true] {
+      spare = List.filled(rng.below(most_cuts - answer.size), turn_at(8, 6, 3, 0))
+      presses = last_presses(spare + answer)
+      (button, turns) =
+        presses[if is_removal { presses.size - 1 } else { rng.below(presses.size - 1) }]
+      store_turns(tab, recipe, turns)
+      if rng.chance(0.3) { tab.press("h") }
+      tab.hover(css("h1"))
+      if rng.chance(0.5) { tab.scroll_by(css("h1"), 0, 5000) }
+      tab.hover(button)
+      expect_more_presses_to_do_nothing(tab, pointer, button)
+    }
+  }
 }
