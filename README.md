@@ -12,7 +12,6 @@ It's written in Stet, whose pages are experimental. It has only been tried in Ch
 ## Questions for the owner
 
 - **Should every change of order spoil an answer?** Two neighboring turns whose circles don't touch can be swapped, as the last two can in room VI. Forbidding that would change many rooms.
-- **Should the way onward be somewhere else?** When a room is solved, its link takes the place of the Turn buttons, so one click too many can leave before the candlestick is pulled. Back returns to the solved room.
 - **Is one saved notebook enough?** If any of it can't be read, every room starts afresh, and a browser that's killed can lose the last minute. A record for each room would avoid both, but saved games would have to be moved.
 
 ## How to play
@@ -29,6 +28,8 @@ The house has nine rooms, of one to five turns. "New room" makes another of up t
 A circle has its center on a peg and a radius of one to five feet, and lies within the plan. Its rim stays still. An angle is a whole number of 30° steps. The floor takes up to eight turntables.
 
 The rules see a plan as the colors in the middles of its two-inch cells, so they can miss a sliver that's thinner than that, and they take a gear for a plain disc. A difference is *visible* if it covers a square foot in all, in colors whose red, green and blue differ by 100 or more in total.
+
+**A click too many does no harm.** Once a room is solved, the Turn, Size, Move and Remove buttons stay where they are and do nothing, so more clicks, taps or presses of Enter or Space neither leave the room nor change the turns. The way onward comes after them, and Tab goes straight to it. In a narrow window the candlestick takes the place of the cards, which go below.
 
 **Proved:**
 
@@ -57,6 +58,7 @@ The rules see a plan as the colors in the middles of its two-inch cells, so they
 - That the maker finds a room for a seed, and that the machines are behind the walls by day.
 - That an address always gives the same room. The tests pin the house's nine addresses and answers, and the color of every cell in those rooms and 64 commissioned ones.
 - That there's always a hint, that it stays until it's followed, and that following them leads to the owner's turns.
+- That nothing which works comes where the button that solved a room stood. That's tried in three rooms and sixteen windows.
 - Dragging, the keys, Undo, saving, several tabs, addresses, and the layout in windows from 320 pixels up.
 
 Nothing checks what the sounds are like.

@@ -129,6 +129,8 @@ h3 {
 }
 
 .guidance {
+  display: grid;
+  align-content: center;
   padding-block: 0.55rem;
   font-size: 1.05rem;
   text-align: center;
@@ -139,22 +141,36 @@ h3 {
 
 .below { display: grid; grid-template-columns: 1fr 9.5rem; gap: 0.75rem }
 
+/* Solving a room can lengthen the page. A scroll bar that came only then would move the controls,
+   and so would a browser that scrolled to follow something else. */
+html { overflow-y: scroll; scrollbar-color: var(--old-brass) var(--panel) }
+html:has(.below.solved) { overflow-anchor: none }
+
 .bench {
   display: grid;
+  grid-template-rows: 1fr auto;
   gap: 0.5rem;
   min-width: 0;
-  align-content: space-between;
   padding: 0.4rem 0.9rem 0.75rem;
   border: 1px solid var(--edge);
   border-radius: var(--radius);
   background: var(--panel);
 
-  > header, .aids {
+  header, .aids {
     display: flex;
     flex-wrap: wrap;
     align-items: center;
     justify-content: space-between;
   }
+}
+
+/* It takes up any spare height, and keeps that once the room is solved (see holding.stet). */
+.ledger {
+  display: grid;
+  grid-template-rows: auto 1fr;
+  align-items: center;
+  gap: 0.5rem;
+  min-height: var(--ledger-height);
 }
 
 .aids [aria-pressed="true"] { background: #6b1f3d }
@@ -240,12 +256,16 @@ dialog.help {
   .rooms { order: 1; width: 100% }
   .rooms a { flex: 1; width: auto; max-width: 2.6rem }
   .room-heading p, .guidance { font-size: 0.95rem }
-  .below { grid-template-columns: 1fr }
+  .below { grid-template-columns: 1fr; gap: 0.5rem }
   .bench { padding-inline: 0.5rem }
   .turns li { flex: 0 0 calc(50% - 0.25rem) }
   button.turn { column-gap: 0.3rem; padding-inline: 0 0.2rem; font-size: 0.9rem }
   button.turn b { width: 1.2rem; line-height: 1.2rem }
   button.turn small { font-size: 0.7rem }
+
+  /* The candlestick takes the ledger's place, so that it doesn't push the controls down. */
+  .below.solved { grid-template-rows: var(--ledger-height, 7.5rem) auto }
+  .below.solved .ledger { order: 1; min-height: 0 }
 }
 
 /* One plan goes above the other, and the window's height limits their width so that both fit. */

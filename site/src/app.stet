@@ -1,3 +1,4 @@
+import browser
 import icons { Icon }
 import widgets/tooltips
 import ./game
@@ -8,8 +9,9 @@ import ./views/bench { AidButtons, Controls, HistoryButtons, TurnList }
 import ./views/candlestick { Candlestick }
 import ./views/guidance { Guidance }
 import ./views/help { Help }
+import ./views/holding { held_height }
 import ./views/plan_canvas { PlanCanvas }
-import ./views/rooms { CommissionMenu, RoomHeading, RoomLinks, WayOnward }
+import ./views/rooms { CommissionMenu, RoomHeading, RoomLinks }
 
 view Page() {
   <div class="house dark" on.keydown={keys.press(event)}>
@@ -22,10 +24,7 @@ view Page() {
       <RoomHeading/>
       <Plans/>
       <Guidance/>
-      <div class="below">
-        <Bench/>
-        <Candlestick/>
-      </div>
+      <Bench/>
     </main>
     <tooltips.Tooltips/>
   </div>
@@ -63,12 +62,23 @@ view Plans() {
 }
 
 view Bench() {
-  <section class="bench" aria-label="Your turns">
-    <header>
-      <h3>"Your turns"</h3>
-      <div class="aids"><AidButtons/><HistoryButtons/></div>
-    </header>
-    <TurnList/>
-    if game.is_solved { <WayOnward/> } else { <Controls/> }
-  </section>
+  live ledger = held_height()
+
+  <div
+    class="below"
+    class.solved={game.is_solved}
+    style.--ledger-height={if @ledger.held is some(pixels) { "{pixels}px" }}
+  >
+    <section class="bench" aria-label="Your turns">
+      <div class="ledger" on.mount={@ledger.watch(element)}>
+        <header>
+          <h3>"Your turns"</h3>
+          <div class="aids"><AidButtons/><HistoryButtons/></div>
+        </header>
+        <TurnList/>
+      </div>
+      <Controls/>
+    </section>
+    <Candlestick/>
+  </div>
 }

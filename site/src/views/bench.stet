@@ -7,6 +7,7 @@ import ../keys
 import ../pointing
 import ../rules/attempts { Cut, Nudge }
 import ../words
+import ./rooms { WayOnward }
 
 pub view TurnList() {
   if pointing.preview.cuts.is_empty() {
@@ -40,24 +41,38 @@ view TurnCard(cut: Cut) {
   </button>
 }
 
-view NudgeButton(nudge: Nudge, children: view()) {
+// In a solved room, a control stays where it is and does nothing. It isn't `disabled` then, since
+// it would lose the focus, and a phone would give its taps to the nearest button that works.
+view Control(is_possible: Bool, on.press, children: view(), ...button) {
   <button
-    class="icon"
-    aria-label={words.nudge(nudge)}
-    data-tip={words.nudge(nudge)}
-    data-tip-keys={keys.key_of(nudge).upper_ascii()}
-    disabled={not game.can_nudge(nudge)}
-    on.click={game.nudge_chosen(nudge)}
+    ...
+    disabled={not is_possible and not game.is_solved}
+    aria-disabled={game.is_solved}
+    tabindex={if game.is_solved { -1 }}
+    on.click={if not game.is_solved { on.press() }}
   >
     children()
   </button>
 }
 
+view NudgeButton(nudge: Nudge, children: view()) {
+  <Control
+    class="icon"
+    aria-label={words.nudge(nudge)}
+    data-tip={words.nudge(nudge)}
+    data-tip-keys={keys.key_of(nudge).upper_ascii()}
+    is_possible={game.can_nudge(nudge)}
+    on.press={game.nudge_chosen(nudge)}
+  >
+    children()
+  </Control>
+}
+
 pub view Controls() {
   <div class="controls">
-    <button disabled={game.attempt.is_full()} on.click={game.cut_in_middle()}>
+    <Control is_possible={not game.attempt.is_full()} on.press={game.cut_in_middle()}>
       <Icon name={icons.circle_dashed}/>"New circle"
-    </button>
+    </Control>
     <div role="group" aria-label="Turn">
       <span aria-hidden="true">"Turn"</span>
       <NudgeButton nudge={:counterclockwise}><Icon name={icons.rotate_ccw}/></NudgeButton>
@@ -75,9 +90,10 @@ pub view Controls() {
       <NudgeButton nudge={:down}><Icon name={icons.arrow_down}/></NudgeButton>
       <NudgeButton nudge={:right}><Icon name={icons.arrow_right}/></NudgeButton>
     </div>
-    <button disabled={game.attempt.chosen is none} on.click={game.remove_chosen()}>
+    <Control is_possible={game.attempt.chosen is not none} on.press={game.remove_chosen()}>
       <Icon name={icons.trash_2}/>"Remove"
-    </button>
+    </Control>
+    if game.is_solved { <WayOnward/> }
   </div>
 }
 

@@ -17,7 +17,7 @@ fn open_with(pointer: Pointer, address: Str) -> BrowserTab {
   if pointer == :finger { tab.add_touch_screen() }
   tab.set_reduced_motion(true)
   tab.visit(address)
-  tab.set_frame_rate(4)
+  tab.set_frame_rate(10)
   tab
 }
 
@@ -125,6 +125,14 @@ fn store_turns(tab: BrowserTab, recipe: Recipe, turns: [Turn]) {
   tab.store(:local, "notebook", json.fill(`{"entries":?}`, entries))
 }
 
+// Scrolls down from the top until the button's foot is at this height in the window, or the page
+// ends.
+fn scroll_to(tab: BrowserTab, button: Str, height: Int) {
+  tab.hover(css("h1"))
+  box = tab.bounding_box(button)
+  tab.scroll_by(css("h1"), 0, max(box.y + box.height - F64(height), 0.0).ceil())
+}
+
 // Whatever shares a spot with the button now, the player may press it without meaning to.
 fn expect_more_presses_to_do_nothing(tab: BrowserTab, pointer: Pointer, button: Str) {
   stood = tab.bounding_box(button)
@@ -148,8 +156,19 @@ fn expect_more_presses_to_do_nothing(tab: BrowserTab, pointer: Pointer, button: 
 // The widths include those on either side of where the layout changes, which is 704.
 const windows = [
   (320, 320), (320, 568), (360, 640), (390, 844), (412, 915), (480, 320), (568, 320), (667, 375),
-  (704, 1400), (705, 500), (768, 1024), (844, 390), (1024, 600), (1280, 800), (1920, 1080),
+  (704, 1400), (705, 500), (768, 1024), (896, 414), (1024, 600), (1280, 800), (1920, 1080),
 ]
+
+// There, "100% alike" takes a second line and pushes the plan down. A browser would follow it.
+test "solving a room doesn't scroll a very small window" {
+  tab = open_with(:finger, "/")
+  tab.resize(387, 320)
+  store_turns(tab, house.chambers[0].recipe, [turn_at(7, 3, 3, 7)])
+  scroll_to(tab, "Turn counterclockwise", 320)
+  before = tab.bounding_box(css("html")).y
+  expect_more_presses_to_do_nothing(tab, :finger, "Turn counterclockwise")
+  expect tab.bounding_box(css("html")).y == before
+}
 
 // What's on the page before the last press, and how far it's scrolled, decide what could move.
 test "whichever button solves a room, in whatever window, nothing that works takes its place" {
@@ -168,9 +187,7 @@ test "whichever button solves a room, in whatever window, nothing that works tak
         presses[if is_removal { presses.size - 1 } else { rng.below(presses.size - 1) }]
       store_turns(tab, recipe, turns)
       if rng.chance(0.3) { tab.press("h") }
-      tab.hover(css("h1"))
-      if rng.chance(0.5) { tab.scroll_by(css("h1"), 0, 5000) }
-      tab.hover(button)
+      scroll_to(tab, button, if rng.chance(0.5) { height } else { 0 })
       expect_more_presses_to_do_nothing(tab, pointer, button)
     }
   }

@@ -1,16 +1,22 @@
 // A sentence on what to do next.
+import browser
 import ../aids
 import ../animation
 import ../game
 import ../rules/attempts { most_cuts }
 import ../words
+import ./holding { held_height }
 
 pub view Guidance() {
+  live height = held_height()
+
   <p
     class="guidance"
     class.solved={game.is_solved}
     class.hint={aids.hint is not none}
     role="status"
+    style.height={if @height.held is some(pixels) { "{pixels}px" }}
+    on.mount={@height.watch(element)}
   >
     {advice()}
   </p>

@@ -51,18 +51,16 @@ pub view RoomHeading() {
 }
 
 pub view WayOnward() {
-  <div class="controls">
-    if house.after(game.room.recipe) is some(next) {
-      <a class="button primary" href={house.address_of(next)}>
-        "On to {house.chamber_of(next).name}"<Icon name={icons.arrow_right}/>
-      </a>
-    } else {
-      <button class="primary" on.click={commission(game.room.recipe.turn_count)}>
-        "Commission another like it"<Icon name={icons.arrow_right}/>
-      </button>
-      if notebook.first_unsolved() is none {
-        <span>"Every room in the house is finished. The owner is delighted."</span>
-      }
+  if house.after(game.room.recipe) is some(next) {
+    <a class="button primary" href={house.address_of(next)}>
+      "On to {house.chamber_of(next).name}"<Icon name={icons.arrow_right}/>
+    </a>
+  } else {
+    <button class="primary" on.click={commission(game.room.recipe.turn_count)}>
+      "Commission another like it"<Icon name={icons.arrow_right}/>
+    </button>
+    if notebook.first_unsolved() is none {
+      <span>"Every room in the house is finished. The owner is delighted."</span>
     }
-  </div>
+  }
 }
