@@ -1,0 +1,63 @@
+import test_tabs { BrowserTab, css, open_blank_tab, open_tab }
+import ./helpers { likeness, listed, make_turn }
+import ./rules/samples { turn_at }
+
+with test_tabs
+
+// The notebooks are written out, as an earlier visit would have left them.
+const first_room =
+  `"1-0":{"turns":[{"circle":{"column":7,"row":3,"radius":3},"steps":6}],"was_solved":true}`
+
+const third_room =
+  `"2-5":{"turns":[{"circle":{"column":5,"row":3,"radius":3},"steps":4}],"was_solved":false}`
+
+const fitting = `{"circle":{"column":8,"row":6,"radius":3},"steps":3}`
+const outside = `{"circle":{"column":1,"row":1,"radius":5},"steps":3}`
+
+fn notebook_of(entries: [Text]) -> Text { `{"entries":{` + entries.join(",") + "}}" }
+
+fn solved_entry(turns: [Text]) -> Text { `{"turns":[` + turns.join(",") + `],"was_solved":true}` }
+
+fn open_with(notebook: Str) -> BrowserTab {
+  tab = open_blank_tab()
+  tab.set_frame_rate(10)
+  tab.store(:local, "notebook", notebook)
+  tab.visit("/")
+  tab
+}
+
+fn marked(tab: BrowserTab) -> List<Text> { tab.texts(css(".rooms .solved")) }
+
+fn expect_first_and_third_rooms_as_saved(tab: BrowserTab) {
+  expect marked(tab) == ["I"]
+  tab.click("I, The Front Parlor, solved")
+  expect listed(tab) == ["1 G3, radius 3 half a turn"] and likeness(tab) == "100% alike"
+  tab.click("III, The Library")
+  expect listed(tab) == ["1 E3, radius 3 120° clockwise"]
+}
+
+test "a damaged room starts afresh, and the others keep their turns and marks through a save" {
+  damaged = each(solved_entry([outside]), "7", solved_entry(List.filled(9, Text(fitting))))
+  tab = open_with(notebook_of([first_room, `"1-3":` + damaged, third_room]))
+  expect tab.address() == "/?turns=1&seed=3" and listed(tab) == [] and marked(tab) == ["I"]
+  tab.click("New circle")
+  tab.reload()
+  expect listed(tab) == ["1 H6, radius 3 not turned"]
+  expect_first_and_third_rooms_as_saved(tab)
+}
+
+test "if the rooms can't be told apart, they all start afresh" {
+  tab = open_with("not a notebook")
+  expect tab.address() == "/?turns=1&seed=0" and listed(tab) == [] and marked(tab) == []
+}
+
+test "a sound notebook opens as it was, and two tabs keep in step with it" {
+  tab = open_with(notebook_of([first_room, third_room]))
+  expect_first_and_third_rooms_as_saved(tab)
+  other = open_tab("/?turns=2&seed=5")
+  make_turn(other, turn_at(9, 3, 3, 10))
+  for it in [tab, other] {
+    expect listed(it) == ["1 E3, radius 3 120° clockwise", "2 I3, radius 3 60° counterclockwise"]
+    expect likeness(it) == "100% alike"
+  }
+}
