@@ -1,3 +1,4 @@
+import random
 import test_tabs { BrowserTab, css, open_blank_tab, open_tab }
 import ./helpers { likeness, listed, make_turn }
 import ./rules/samples { turn_at }
@@ -60,4 +61,81 @@ test "a sound notebook opens as it was, and two tabs keep in step with it" {
     expect listed(it) == ["1 E3, radius 3 120° clockwise", "2 I3, radius 3 60° counterclockwise"]
     expect likeness(it) == "100% alike"
   }
+}
+
+// Each is JSON, and none is an entry. Most have one part of a sound entry replaced.
+fn damaged_entries() -> List<Text> {
+  sound = solved_entry([fitting])
+  parts: List<Text> = [
+    sound,
+    "[{fitting}]",
+    fitting,
+    `{"column":8,"row":6,"radius":3}`,
+    "8",
+    "6",
+    "3",
+    "true",
+  ]
+  deep = "[".repeat(200) + "]".repeat(200)
+  junk: List<Text> = [`"x"`, `"\ud800"`, "-1", "99", "1.5", "1e999", "[7]", `{"turns":7}`, deep]
+  parts.flat_map(part => junk.map(it => sound.replace(part, it))) + [
+    "null",
+    sound.replace(`,"steps":3`, ""),
+    sound.replace(`"steps":3`, `"steps":3,"steps":4`),
+    solved_entry([fitting, outside]),
+    solved_entry(List.filled(most_cuts + 1, Text(fitting))),
+    // This one is followed by two more, which share a name.
+    `7,"9-9":7,"9-9":7`,
+  ]
+}
+
+// The model is each room's cards and the marks, worked out from the sound entries alone.
+test "whichever rooms are damaged, and however, each of the others is as it was saved" {
+  set_time_limit(3m)
+  var rng = random.new(1), damage = damaged_entries()
+  rng.shuffle(edit damage)
+  tab = open_with("")
+  while not damage.is_empty() {
+    var entries = List<Text>(), marks = List<Text>(), cards = List<List<Text>>()
+    for chamber in house.chambers {
+      key = json.quote(key_of(chamber.recipe))
+      if rng.chance(0.6) and damage.pop() is some(entry) {
+        entries.push("{key}:{entry}")
+        cards.push([])
+        continue
+      }
+
+      turns = List.filled_by(rng.between(1, most_cuts), _ => turn_at(rng.between(1, 15), 10, 1, 0))
+      was_solved = rng.chance(0.5)
+      entries.push("{key}:" + json.fill(`{"turns":?,"was_solved":?}`, turns, was_solved))
+      if was_solved { marks.push(chamber.numeral) }
+      cards.push(
+        List.filled_by(
+          turns.size,
+          at => "{at + 1} {turns[at].circle.peg_name()}, radius 1 not turned",
+        )
+      )
+    }
+
+    rng.shuffle(edit entries)
+    tab.store(:local, "notebook", notebook_of(entries), is_heard: false)
+    tab.visit("/?turns=1&seed=1000")
+    expect marked(tab) == marks
+    tab.click("New circle")
+    tab.reload()
+    expect marked(tab) == marks
+    for place, chamber in house.chambers {
+      tab.click(css(".rooms a", text: chamber.numeral))
+      expect listed(tab) == cards[place]
+    }
+  }
+}
+
+test "a room that's damaged while the page is open costs no other room anything" {
+  tab = open_with(notebook_of([first_room, third_room]))
+  other = open_tab("/?turns=2&seed=5")
+  tab.store(:local, "notebook", notebook_of([first_room, `"1-3":7`, third_room]))
+  expect listed(other) == ["1 E3, radius 3 120° clockwise"]
+  tab.click("New circle")
+  expect_first_and_third_rooms_as_saved(tab)
 }
