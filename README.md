@@ -12,7 +12,6 @@ It's written in Stet, whose pages are experimental. It has only been tried in Ch
 ## Questions for the owner
 
 - **Should every change of order spoil an answer?** Two neighboring turns whose circles don't touch can be swapped, as the last two can in room VI. Forbidding that would change many rooms.
-- **Is one saved notebook enough?** If any of it can't be read, every room starts afresh, and a browser that's killed can lose the last minute. A record for each room would avoid both, but saved games would have to be moved.
 
 ## How to play
 
@@ -30,6 +29,8 @@ A circle has its center on a peg and a radius of one to five feet, and lies with
 The rules see a plan as the colors in the middles of its two-inch cells, so they can miss a sliver that's thinner than that, and they take a gear for a plain disc. A difference is *visible* if it covers a square foot in all, in colors whose red, green and blue differ by 100 or more in total.
 
 **A click too many does no harm.** Once a room is solved, the Turn, Size, Move and Remove buttons stay where they are and do nothing, so more clicks, taps or presses of Enter or Space neither leave the room nor change the turns. The way onward comes after them, and Tab goes straight to it. In a narrow window the candlestick takes the place of the cards, which go below.
+
+**Each room's saved game stands alone.** A room whose entry in the notebook can't be read starts afresh, with no turns and no solved mark, and every other room keeps both. If the notebook is so damaged that its rooms can't be told apart, as when it's no longer JSON, they all start afresh. A browser that's killed may lose its last minute of saves.
 
 **Proved:**
 
@@ -59,6 +60,7 @@ The rules see a plan as the colors in the middles of its two-inch cells, so they
 - That an address always gives the same room. The tests pin the house's nine addresses and answers, and the color of every cell in those rooms and 64 commissioned ones.
 - That there's always a hint, that it stays until it's followed, and that following them leads to the owner's turns.
 - That nothing which works comes where the button that solved a room stood. That's tried in three rooms and sixteen windows.
+- That a damaged entry costs no other room anything.
 - Dragging, the keys, Undo, saving, several tabs, addresses, and the layout in windows from 320 pixels up.
 
 Nothing checks what the sounds are like.

@@ -12,7 +12,25 @@ Entry is Json
 data Notebook { entries: Map<Text, Entry> = Map() }
 Notebook is Json
 
-live saved = storage.slot("notebook", Notebook {})
+live saved = storage.slot("notebook", Notebook {}, from_text: read)
+
+// Reading a sound notebook as a Notebook keeps that type under the checks of saved/.
+fn read(text: Str) -> Notebook? {
+  if json.try_decode<Notebook>(text) is some(sound) { sound } else { salvage(text) }
+}
+
+// An entry that can't be read is left out, so that only its own room starts afresh. Returns none if
+// the rooms can't be told apart.
+fn salvage(text: Str) -> Notebook? {
+  leniency = json.Options { allow_duplicates: true, keep_deeper_raw: true }
+  whole = json.parse_with(text, leniency) catch _ { return none }
+  var notebook = Notebook {}
+  for room in try whole.at("entries").as_object() {
+    notebook.entries[room.name] = json.try_decode<Entry>(room.value.json()) else continue
+  }
+
+  notebook
+}
 
 fn key_of(recipe: Recipe) -> Text { "{recipe.turn_count}-{recipe.seed}" }
 
