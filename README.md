@@ -55,7 +55,8 @@ The rules see a plan as the colors in the middles of its two-inch cells, so they
 **Only tested:**
 
 - That the whole-number arithmetic agrees with sines and cosines.
-- That the canvas shows the plan that the rules judge, within the parlor's walls. That the page draws the candlestick's angles, and that a swivel starts, is smooth and comes to its end.
+- That both canvases show the plans that the rules judge, in the passage as in the parlor. Three rooms are compared cell by cell, allowing for the shadows, the night's tint and the lamps. That leaves out gears, the edges of shapes, and cells under a peg or a marking.
+- That the page draws the candlestick's angles, and that a swivel starts, is smooth and comes to its end.
 - That the maker finds a room for a seed, and that the machines are behind the walls by day.
 - That an address always gives the same room. The tests pin the house's nine addresses and answers, and the color of every cell in those rooms and 64 commissioned ones.
 - That there's always a hint, that it stays until it's followed, and that following them leads to the owner's turns.

@@ -78,3 +78,12 @@ pub fn open_still(address: Str = "/") -> BrowserTab {
   tab.set_frame_rate(10)
   tab
 }
+
+// Whether a place on the plan, in feet, is clear of the pegs, and of these turns' numbers and rims.
+pub fn is_unmarked(x: F64, y: F64, turns: [Turn]) -> Bool {
+  is_off_peg = (x - x.round()).hypot(y - y.round()) > 0.2
+  is_off_peg and turns.all(turn => {
+    distance = (x - F64(turn.circle.column)).hypot(y - F64(turn.circle.row))
+    distance > 0.4 and (distance - F64(turn.circle.radius)).abs() > 0.1
+  })
+}

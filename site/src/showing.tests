@@ -1,6 +1,6 @@
 import test_tabs { wait }
 import ./art/shapes { around }
-import ./helpers { color_at, likeness, make_turn, open_still, your_room }
+import ./helpers { color_at, is_unmarked, likeness, make_turn, night_plan, open_still, your_room }
 import ./making/maker { Recipe }
 import ./making/parlor
 import ./rules/plans { Cell, Plan, cell_count, cells_across, middle_of }
@@ -12,14 +12,6 @@ with test_tabs
 // A cell at the edge of a shape may be on an outline, which the rules know nothing of.
 fn is_amid_one_color(plan: Plan, cell: Cell) -> Bool {
   [-cells_across, -1, 1, cells_across].all(step => plan.cells.get(cell + step) == plan.cells[cell])
-}
-
-fn is_unmarked(x: F64, y: F64, turns: [Turn]) -> Bool {
-  is_off_peg = (x - x.round()).hypot(y - y.round()) > 0.2
-  is_off_peg and turns.all(turn => {
-    distance = (x - F64(turn.circle.column)).hypot(y - F64(turn.circle.row))
-    distance > 0.4 and (distance - F64(turn.circle.radius)).abs() > 0.1
-  })
 }
 
 // The canvas turns pictures and the rules turn exact points, and they share no code for that.
@@ -65,4 +57,17 @@ test "the owner's turns put the machines together as the rules have them" {
   // A wrong first turn in a corner keeps the room unsolved, so it's seen by daylight.
   recipe = Recipe { turn_count: 4, seed: 1 }
   expect_canvas_to_show(recipe, [turn_at(14, 9, 1, 3)] + maker.make(recipe).puzzle.answer)
+}
+
+// Wood is more red than blue by day or night, and the passage's stone is the other way about.
+test "both plans of the first room show the four crates and four barrels in its passage" {
+  tab = open_still()
+  crates = [(1.17, 3.0), (1.5, 6.0), (1.5, 9.33), (15.0, 5.0)]
+  barrels = [(14.5, 1.0), (3.67, 1.5), (11.67, 1.33), (14.83, 8.83)]
+  for plan in [your_room(), night_plan()] {
+    for (x, y) in crates[..] + barrels {
+      (wood, stone) = (color_at(tab, plan, x - 0.2, y + 0.2), color_at(tab, plan, x, y - 0.7))
+      expect wood.red > wood.blue and stone.red < stone.blue
+    }
+  }
 }

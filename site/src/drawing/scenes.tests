@@ -1,0 +1,156 @@
+// Compares all of each canvas with the plan that the rules judge. The light is worked out afresh
+// here, so that the colors can be held closely enough to tell one flagstone from the next.
+import test_tabs { BrowserTab, TestColor, wait }
+import ../art/layers { Layer }
+import ../art/shapes { Thing, around, radians }
+import ../helpers { is_unmarked, make_turn, night_plan, open_still, pixels, your_room }
+import ../house
+import ../making/maker { Recipe }
+import ../making/parlor
+import ../rules/colors { Color }
+import ../rules/geometry { Point }
+import ../rules/plans { cell_count, middle_of }
+import ../rules/samples { turn_at }
+import ../rules/turntable { Turn, carry }
+
+with test_tabs
+
+type Hour = day | night
+
+// How far a red, green or blue may be out, from rounding and from the blur of turned pictures.
+const tolerance = 3.0
+
+fn channels(color: Color) -> List<F64> { [F64(color.red), F64(color.green), F64(color.blue)] }
+
+// Where one of a thing's marks is, in inches.
+fn place_of(thing: Thing, x: F64, y: F64) -> (F64, F64) {
+  angle = radians(F64(thing.steps))
+  (thing.x + x * angle.cos() - y * angle.sin(), thing.y + x * angle.sin() + y * angle.cos())
+}
+
+// The rules know nothing of outlines, and take a gear for a disc.
+fn is_drawn_plain(layer: Layer, x: F64, y: F64) -> Bool {
+  is_on_gear = layer.things.any(thing => {
+    thing.figure.marks.any(mark => {
+      :gear(radius) = mark.shape else return false
+      (gear_x, gear_y) = place_of(thing, mark.x, mark.y)
+      (x - gear_x).hypot(y - gear_y) < radius + 1.0
+    })
+  })
+
+  not is_on_gear
+    and around(8, 0.45).all(((dx, dy)) => layer.color_at(x + dx, y + dy) == layer.color_at(x, y))
+}
+
+fn is_beside_thing(layer: Layer, x: F64, y: F64) -> Bool {
+  layer.things.any(thing => {
+    not thing.figure.is_flat
+      and thing.color_at(x, y) is none
+      and around(12, 1.6).any(((dx, dy)) => thing.color_at(x + dx, y + dy) is not none)
+  })
+}
+
+// The passage is in shadow, and the night is blue. A running machine is lit, wherever it is.
+fn lit(color: Color, at: Point, hour: Hour, machines: [Thing]) -> List<F64> {
+  if machines.any(it => it.color_at(at.x(), at.y()) is not none) { return channels(color) }
+  shadow = if parlor.has(at) { 0.0 } else if hour == :day { 0.42 } else { 0.18 }
+  tint = channels(Color(if hour == :day { 0xffffff } else { 0xacbaf0 }))
+  List.filled_by(3, it => {
+    (channels(color)[it] * (1.0 - shadow) + channels(Color(0x0c0a1a))[it] * shadow) * tint[it]
+      / 255.0
+  })
+}
+
+data Lamp { x: F64, y: F64, color: Color }
+
+fn lamps_of(machine: Thing) -> List<Lamp> {
+  machine.figure.marks.filter(mark => mark.life == :glows).map(mark => {
+    (x, y) = place_of(machine, mark.x, mark.y)
+    Lamp { x, y, color: mark.color }
+  })
+}
+
+// The most that the lamps can add. Each has a wide glow and a narrow one.
+fn glow(at: Point, lamps: [Lamp]) -> List<F64> {
+  var added: List<F64> = [0.0, 0.0, 0.0]
+  (x, y) = (at.x(), at.y())
+  for lamp in lamps {
+    distance = (x - lamp.x).hypot(y - lamp.y)
+    if distance > 17.5 { continue }
+    strength = 0.3 * (1.0 - distance / 17.5 + max(1.0 - distance / 6.0, 0.0))
+    for it, channel in channels(lamp.color) { added[it] += channel * strength }
+  }
+
+  added
+}
+
+fn is_between(pixel: TestColor, low: [F64], high: [F64]) -> Bool {
+  seen = [F64(pixel.r), F64(pixel.g), F64(pixel.b)]
+  [0, 1, 2].all(it => low[it] - tolerance <= seen[it] <= high[it] + tolerance)
+}
+
+// Follows the middle of each cell of the first plan through the turns, and looks for its color
+// there. The layers only say where an outline or a thing's shadow may be.
+fn expect_to_show(tab: BrowserTab, room: Room, turns: [Turn], hour: Hour) {
+  canvas = if hour == :day { your_room() } else { night_plan() }
+  (left, top) = pixels(tab, canvas, 0, 0)
+  scale = pixels(tab, canvas, 1, 0).0 - left
+  machines = if hour == :day { [] } else { room.workshop.machines() }
+  lamps = machines.flat_map(lamps_of)
+  var in_parlor = 0, in_passage = 0, wrong = List<Text>()
+  for cell in 0..cell_count {
+    middle = middle_of(cell)
+    at = carry(turns, middle)
+    (x, y) = (at.x() / 12.0, at.y() / 12.0)
+    if not is_unmarked(x, y, if hour == :day { turns } else { [] }) { continue }
+
+    (across, down) = (left + x * scale, top + y * scale)
+    (color, added) = (lit(room.puzzle.day.cells[cell], at, hour, machines), glow(at, lamps))
+    brightest = List.filled_by(3, it => color[it] + added[it])
+    if not is_between(tab.color_at(canvas, across, down), color, brightest) {
+      layer = if parlor.has(middle) { room.parlor } else { room.workshop }
+      laid = if parlor.has(middle) { middle } else { carry(room.puzzle.answer, middle) }
+      if not is_drawn_plain(layer, laid.x(), laid.y()) { continue }
+      shading = if is_beside_thing(layer, laid.x(), laid.y()) { 0.7 } else { 1.0 }
+      dimmest = color.map(it => it * shading)
+
+      // Joints, and the seams of circles, can't cover both the spot and six points round it.
+      near = [(0.0, 0.0)] + around(6, 0.04 * scale)
+      if not near.any(
+        ((dx, dy)) => is_between(tab.color_at(canvas, across + dx, down + dy), dimmest, brightest)
+      ) {
+        wrong.push("{x.to_fixed(2)}, {y.to_fixed(2)}")
+      }
+    }
+
+    if parlor.has(at) { in_parlor += 1 } else { in_passage += 1 }
+  }
+
+  expect wrong == []
+
+  // The parlor has 3,038 cells and the passage 3,298, and most of each must have been compared.
+  expect in_parlor > 2000 and in_passage > 2200
+}
+
+fn open_room(recipe: Recipe) -> (BrowserTab, Room) {
+  (open_still("/{house.address_of(recipe)}"), maker.make(recipe))
+}
+
+test "both plans show what the rules judge, in the passage as in the parlor" {
+  set_time_limit(2m)
+  (tab, room) = open_room(house.chambers[each(0, 5, 8)].recipe)
+  expect_to_show(tab, room, [], :day)
+  expect_to_show(tab, room, room.puzzle.answer, :night)
+}
+
+// Between them, these cut each of the parlor's walls.
+test "what the player turns into the passage, or out of it, shows as the rules judge it" {
+  set_time_limit(2m)
+  (tab, room) = open_room(house.chambers[5].recipe)
+  turns = [turn_at(3, 7, 3, 5), turn_at(11, 5, 4, 2), turn_at(7, 3, 3, 9)]
+  for turn in turns { make_turn(tab, turn) }
+  tab.press("escape")
+  tab.hover("Undo")
+  wait(1s)
+  expect_to_show(tab, room, turns, :day)
+}
