@@ -9,10 +9,6 @@ The owner of a mysterious house gives you two plans of one room: a parlor for vi
 
 It's written in Stet, whose pages are experimental. It has only been tried in Chromium.
 
-## Questions for the owner
-
-- **Should every change of order spoil an answer?** Two neighboring turns whose circles don't touch can be swapped, as the last two can in room VI. Forbidding that would change many rooms.
-
 ## How to play
 
 - **Cut:** press a peg on either plan, and drag outward.
@@ -27,6 +23,8 @@ The house has nine rooms, of one to five turns. "New room" makes another of up t
 A circle has its center on a peg and a radius of one to five feet, and lies within the plan. Its rim stays still. An angle is a whole number of 30° steps. The floor takes up to eight turntables.
 
 The rules see a plan as the colors in the middles of its two-inch cells, so they can miss a sliver that's thinner than that, and they take a gear for a plain disc. A difference is *visible* if it covers a square foot in all, in colors whose red, green and blue differ by 100 or more in total.
+
+**Any turns that give the same picture solve the room.** So turns whose circles don't touch may be swapped, as the last two can in room VI.
 
 **A click too many does no harm.** Once a room is solved, the Turn, Size, Move and Remove buttons stay where they are and do nothing, so more clicks, taps or presses of Enter or Space neither leave the room nor change the turns. The way onward comes after them, and Tab goes straight to it. In a narrow window the candlestick takes the place of the cards, which go below.
 
@@ -75,6 +73,6 @@ It's all in site/src.
 - **art/** has the furniture and the machines, as shapes that both the rules and **drawing/** read.
 - The files at the top hold the page's state, and **views/** has its markup.
 
-An address or a saved game holds only a room's seed and its number of turns. So a change to making/, to the sizes or colors of things in art/, or to what `Puzzle.checked` discards can change the rooms. house.tests notices that, unless it's only a rare room that changes.
+An address or a saved game holds only a room's seed and its number of turns. So a change to making/, to the sizes or colors of things in art/, or to what `Puzzle.checked` discards can change the rooms. house.tests notices that, unless it's only a rare room that changes. The few rooms that once had only lanterns keep the layouts that they have now, and no other room may change.
 
 The page uses Stet's look, icons, sortable list, undo, dialog, menu, tooltips and shortcuts. It leaves out extra/zoomable and extra/gestures, since a drag on a plan cuts a circle and both plans have to stay in view, and toasts, since advice and hints stay in one line under the plans for as long as they apply.

@@ -39,6 +39,20 @@ test "the right turns in the wrong order don't solve a room until they're put in
   expect survey(tab, your_room()) == parlor
 }
 
+test "the owner's last two turns in room VI, whose circles don't touch, may be swapped" {
+  tab = open_still("/?turns=3&seed=4")
+  for turn in [turn_at(9, 7, 3, 8), turn_at(13, 7, 3, 5), turn_at(7, 3, 3, 6)] {
+    make_turn(tab, turn)
+  }
+
+  expect listed(tab) == [
+    "1 I7, radius 3 120° counterclockwise",
+    "2 M7, radius 3 150° clockwise",
+    "3 G3, radius 3 half a turn",
+  ]
+  expect likeness(tab) == "100% alike"
+}
+
 test "each room keeps its own turns, through Back and a reload, and Undo stays in its room" {
   tab = open_still()
   make_turn(tab, turn_at(4, 4, 2, 1))
