@@ -26,7 +26,7 @@ The rules see a plan as the colors in the middles of its two-inch cells, so they
 
 **Any turns that give the same picture solve the room.** So turns whose circles don't touch may be swapped, as the last two can in room VI.
 
-**A click too many does no harm.** Once a room is solved, the Turn, Size, Move and Remove buttons stay where they are and do nothing, so more clicks, taps or presses of Enter or Space neither leave the room nor change the turns. The way onward comes after them, and Tab goes straight to it. In a narrow window the candlestick takes the place of the cards, which go below.
+**A click too many does no harm.** Once a room is solved, the Turn, Size, Move and Remove buttons stay where they are and do nothing, so more clicks, taps or presses of Enter or Space neither leave the room nor change the turns. The way onward comes after them, and Tab goes straight to it. In a narrow window the candlestick takes the place of the cards, which go below. In a wide one, a card whose words get longer can start a new row where the buttons were, but a click there only chooses it.
 
 **Each room's saved game stands alone.** A room whose entry in the notebook can't be read starts afresh, with no turns and no solved mark, and every other room keeps both. If the notebook is so damaged that its rooms can't be told apart, as when it's no longer JSON, they all start afresh. A browser that's killed may lose its last minute of saves.
 
@@ -58,7 +58,7 @@ The rules see a plan as the colors in the middles of its two-inch cells, so they
 - That the maker finds a room for a seed, and that the machines are behind the walls by day.
 - That an address always gives the same room. The tests pin the house's nine addresses and answers, and the color of every cell in those rooms and 64 commissioned ones.
 - That there's always a hint, that it stays until it's followed, and that following them leads to the owner's turns.
-- That nothing which works comes where the button that solved a room stood. That's tried in three rooms and sixteen windows.
+- That more presses where a button solved the room do nothing. That's tried in three rooms and sixteen windows.
 - That a damaged entry costs no other room anything.
 - Dragging, the keys, Undo, saving, several tabs, addresses, and the layout in windows from 320 pixels up.
 
