@@ -14,6 +14,7 @@ It's written in Stet, whose pages are experimental. It has only been tried in Ch
 - **Cut:** press a peg on either plan, and drag outward.
 - **Turn:** drag the brass handle round. Drag the chosen turntable's number to move it.
 - **Order:** turntables turn one after another, so drag their cards to change which goes first.
+- **Work backward:** switch it on, and each new circle is turned back on the plan for after dark, which uncovers the circles before it. "Earlier" and "Later" move the marker, where the two ends meet.
 - **If you're stuck,** ring for a hint or show the differences. There are buttons and keys for all of this too, and "How to play" lists the keys.
 
 The house has nine rooms, of one to five turns. "New room" makes another of up to six, and its address gives a friend the same room. The browser remembers your turns in each. Tabs that are in the same room keep in step, and Undo takes back another tab's change as it would your own.
@@ -25,6 +26,15 @@ A circle has its center on a peg and a radius of one to five feet, and lies with
 The rules see a plan as the colors in the middles of its two-inch cells, so they can miss a sliver that's thinner than that, and they take a gear for a plain disc. A difference is *visible* if it covers a square foot in all, in colors whose red, green and blue differ by 100 or more in total.
 
 **Any turns that give the same picture solve the room.** So turns whose circles don't touch may be swapped, as the last two can in room VI.
+
+**The marker** stands before, between or after the cards, and starts at the end. The plan for visitors shows the room after the cards before it. The plan for after dark shows the owner's plan with the cards past it turned back, last first and each the other way, and its machines are unlit while there are any. Turning back is exact. Moving the marker changes only what you see, since the score and the solving go by the whole list. In a solved room it stays at the end.
+
+- A new circle goes just before the marker, or just past it while "Work backward" is on. That switch is off when the page opens, and stays as it is from room to room.
+- A card has its number and handle on its own side's plan, and turns that floor the way that you ask. Past the marker, the card and any hint give the angle that it's turned back by. A tap on a plan chooses one of that plan's circles if it can, and otherwise one of the other's.
+- Moving or removing a card leaves the others on their sides. The marker can be dragged as a card can.
+- "Show differences" marks, on the plan for visitors, where the two plans on show differ.
+- Each room saves its marker, and tabs keep it in step. A game that was saved without one has it at the end.
+- Moving the marker isn't a step for Undo, but Undo and Redo put it back where it last stood with those cards. Moving a card across it is a step, in the tab where that's done, even if the order stays the same.
 
 **A click too many does no harm.** Once a room is solved, the Turn, Size, Move and Remove buttons stay where they are and do nothing, so more clicks, taps or presses of Enter or Space neither leave the room nor change the turns. The way onward comes after them, and Tab goes straight to it. In a narrow window the candlestick takes the place of the cards, which go below. In a wide one, a card whose words get longer can start a new row where the buttons were, but a click there only chooses it.
 
