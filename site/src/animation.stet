@@ -18,6 +18,7 @@ live goal = Goal {
 }
 
 pub live is_workshop = @state.is_workshop(@goal)
+pub live is_parlor = @state.is_parlor(@goal)
 live are_machines_moving = @is_workshop and not @wants_stillness
 
 fn held_angle(cut: Cut) -> F64 {

@@ -95,6 +95,22 @@ test "the candlestick undoes the last turn first" {
   expect boards.red > boards.blue and stone.red < stone.blue
 }
 
+test "the room isn't called an innocent parlor until its last turn is undone" {
+  tab = open_still("/?turns=2&seed=5")
+  parlor = survey(tab, your_room())
+  for turn in [turn_at(5, 3, 3, 4), turn_at(9, 3, 3, 10)] { make_turn(tab, turn) }
+  wait(2s)
+  tab.click(pull)
+  for _ in 0..4 {
+    expect advice(tab) == "The floor rumbles, and the workshop begins to swivel out of sight."
+    wait(700ms)
+  }
+
+  expect advice(tab).starts_with("Just an innocent parlor") and survey(tab, your_room()) == parlor
+  tab.click(pull)
+  expect advice(tab).starts_with("Solved in 2 turns!")
+}
+
 // By day or night, wood is more red than blue, and stone is the other way about.
 fn is_warm(color: Color) -> Bool { color.red > color.blue }
 

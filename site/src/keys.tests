@@ -12,6 +12,7 @@ test "the keys alone can solve a room and pull the candlestick, and can't then d
   press_all(tab, "p n up up up up left e e e e e e")
   expect likeness(tab) == "100% alike" and advice(tab).starts_with("Solved")
   press_all(tab, "n e down x p")
+  wait(2s)
   expect listed(tab) == ["1 G3, radius 3 half a turn"]
     and advice(tab).starts_with("Just an innocent")
 }

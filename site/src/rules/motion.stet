@@ -52,6 +52,11 @@ pub fn Motion.is_workshop(self, goal: Goal) -> Bool {
   goal.is_solved and @unwound == 0.0 and @angles == goal.angles
 }
 
+// Whether the candlestick has finished hiding the workshop.
+pub fn Motion.is_parlor(self, goal: Goal) -> Bool {
+  @is_unwinding and @unwound >= F64(goal.angles.size)
+}
+
 pub fn Motion.is_settled(self, goal: Goal) -> Bool {
   var later = copy self
   later.advance(goal, 1.0)

@@ -49,8 +49,10 @@ test "however it's pulled, one turntable moves at a time, smoothly, and the room
     angles = List.filled_by(count, index => motion.swiveled(index, count, steps))
     expect angles.count(angle => angle != 0.0 and angle != F64(shorter_way(steps))) <= 1
     for index, angle in angles { expect (angle - before[index]).abs() < 0.82 }
+    if motion.is_parlor(goal) { expect angles.all(angle => angle == 0.0) }
   }
 
   expect motion.unwound == if motion.is_unwinding { F64(count) } else { 0.0 }
   expect motion.is_settled(goal) and motion.is_workshop(goal) == not motion.is_unwinding
+  expect motion.is_parlor(goal) == motion.is_unwinding
 }

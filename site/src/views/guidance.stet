@@ -50,8 +50,9 @@ fn advice() -> Text {
 }
 
 fn congratulations() -> Text {
+  if animation.is_parlor { return "Just an innocent parlor. Pull again once the visitors have gone." }
   if animation.state.is_unwinding {
-    return "Just an innocent parlor. Pull again once the visitors have gone."
+    return "The floor rumbles, and the workshop begins to swivel out of sight."
   }
 
   "Solved in {game.turns.size.with_noun("turn", "turns")}! Now pull the candlestick to hide the workshop."
