@@ -29,11 +29,12 @@ pub data Scene {
   markings: List<Marking> = [],
 }
 
-pub fn draw(pen: Pen, edit easel: Easel, room: Room, scene: Scene) {
+// `shown_width` is the canvas's width on the page, in the page's pixels.
+pub fn draw(pen: Pen, edit easel: Easel, room: Room, scene: Scene, shown_width: F64) {
   pen.reset_transform()
   pen.scale(pixels_per_inch, pixels_per_inch)
   pen.translate(frame, frame)
-  draw_frame(pen)
+  draw_frame(pen, type_size(shown_width))
   pen.draw_image(easel.picture(room, scene.swings), 0, 0, plan_width, plan_height)
   lighting.draw_shadows(pen, scene.darkness)
   if scene.power > 0.0 {
@@ -44,7 +45,13 @@ pub fn draw(pen: Pen, edit easel: Easel, room: Room, scene: Scene) {
   for marking in scene.markings { markings.draw(pen, marking) }
 }
 
-fn draw_frame(pen: Pen) {
+// The size in inches of the pegs' letters and numbers. On a small plan they grow, so as to stay
+// above 10 pixels, for as long as they fit in the frame.
+fn type_size(shown_width: F64) -> F64 {
+  (10.5 * (plan_width + 2.0 * frame) / shown_width).clamp(4.0, 7.5)
+}
+
+fn draw_frame(pen: Pen, type_size: F64) {
   pen.fill_style = "#1b1219"
   pen.fill_rect(-frame, -frame, plan_width + 2.0 * frame, plan_height + 2.0 * frame)
   pen.begin_path()
@@ -52,14 +59,16 @@ fn draw_frame(pen: Pen) {
   stroke(pen, "#8a6a33", 0.7)
 
   pen.fill_style = "#cdb283"
-  pen.font = "4px Georgia, serif"
+  pen.font = "{type_size}px Georgia, serif"
   pen.text_align = :center
   pen.text_baseline = :middle
   for column in 1..columns {
     pen.fill_text(column_name(column), column * foot, -frame / 2.0)
   }
 
-  for row in 1..rows { pen.fill_text("{row}", -frame / 2.0, row * foot) }
+  for row in 1..rows {
+    pen.fill_text("{row}", -frame / 2.0, row * foot, frame - 0.8)
+  }
 }
 
 fn draw_pegs(pen: Pen) {

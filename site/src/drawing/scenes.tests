@@ -154,3 +154,31 @@ test "what the player turns into the passage, or out of it, shows as the rules j
   wait(1s)
   expect_to_show(tab, room, turns, :day)
 }
+
+// How tall the ink is, in the page's pixels, in the half foot of the frame round this spot.
+fn ink_height(tab: BrowserTab, plan: Str, x: F64, y: F64) -> F64 {
+  (left, top) = pixels(tab, plan, x - 0.23, y - 0.24)
+  (right, bottom) = pixels(tab, plan, x + 0.2, y + 0.21)
+  inked = List.filled_by(40, line => {
+    down = top + (bottom - top) * F64(line) / 40.0
+    List
+      .filled_by(20, it => tab.color_at(plan, left + (right - left) * F64(it) / 20.0, down).g)
+      .any(green => green > 120)
+  })
+
+  F64(inked.count(it => it)) * (bottom - top) / 40.0
+}
+
+// A capital or an 8 is about two thirds as tall as its type.
+test "on a phone, the pegs' letters and numbers are in type of at least 10 pixels" {
+  set_time_limit(2m)
+  (width, height) = each((390, 844), (390, 664), (320, 568), (844, 390))
+  tab = open_still()
+  tab.resize(width, height)
+  wait(1s)
+  for plan in [your_room(), night_plan()] {
+    shown_width = tab.bounding_box(plan).width
+    expect type_size(shown_width) * shown_width / 204.0 >= 10.0
+    expect ink_height(tab, plan, 8, -0.25) >= 6.4 and ink_height(tab, plan, -0.25, 8) >= 6.4
+  }
+}

@@ -50,7 +50,10 @@ fn advice() -> Text {
 }
 
 fn congratulations() -> Text {
-  if animation.is_parlor { return "Just an innocent parlor. Pull again once the visitors have gone." }
+  if animation.is_parlor {
+    return "Just an innocent parlor. Pull again once the visitors have gone."
+  }
+
   if animation.state.is_unwinding {
     return "The floor rumbles, and the workshop begins to swivel out of sight."
   }

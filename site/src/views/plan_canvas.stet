@@ -13,11 +13,19 @@ fn spot_of(event: PointerEvent) -> Spot {
 
 pub view PlanCanvas(side: Side, scene: Scene, label: Str) {
   var pen: CanvasRenderingContext2D? = none
+  var shown_width = F64(canvas_width)
 
   task paint {
-    restart on @pen, scene, game.room.recipe
+    restart on @pen, @shown_width, scene, game.room.recipe
 
-    if @pen is some(pen) { scenes.draw(pen, edit @easel, game.room, scene) }
+    if @pen is some(pen) {
+      scenes.draw(pen, edit @easel, game.room, scene, @shown_width)
+    }
+  }
+
+  fn mount(canvas: HTMLCanvasElement) {
+    @pen = canvas.get_context("2d")
+    ResizeObserver(_ => @shown_width = canvas.get_bounding_client_rect().width).observe(canvas)
   }
 
   <canvas
@@ -33,6 +41,6 @@ pub view PlanCanvas(side: Side, scene: Scene, label: Str) {
     on.pointerup={pointing.lift(event.id)}
     on.pointercancel={pointing.cancel(event.id)}
     on.pointerleave={pointing.leave()}
-    on.mount={@pen = element.get_context("2d")}
+    on.mount={mount(element)}
   ></canvas>
 }
