@@ -1,10 +1,8 @@
 // The mouse, pen or finger that's on one of the plans.
 import ./game
-import ./rules/attempts { Attempt }
+import ./rules/attempts { Attempt, Side }
 import ./rules/gestures { Drag, Grip, Spot, grip_at }
 import ./sound
-
-pub type Side = yours | owners
 
 // A press is dropped if the attempt changes beneath it, as by Undo.
 data Press { pointer: Int, drag: Drag, began_with: Attempt }

@@ -6,14 +6,27 @@ pub const most_cuts = 8
 
 pub data Cut { key id: Int, turn: Turn }
 
-// `chosen` is the id of the cut that the controls work on.
-pub data Attempt { cuts: List<Cut> = [], chosen: Int? = none } where cuts.size <= most_cuts
+// The two plans. The cuts before the marker are made on yours, and those past it are turned back on
+// the owner's.
+pub type Side = yours | owners
 
-pub fn Attempt.of(turns: [Turn]) -> Attempt {
-  claim if turns.size <= most_cuts { result.turns() == turns }
+// Converts a turn in the list to the way that it goes on this side's plan, or back again.
+pub fn Side.facing(self, turn: Turn) -> Turn {
+  if self == :yours { turn } else { turn.reversed() }
+}
+
+// `chosen` is the id of the cut that the controls work on, and `turned_back` is how many cuts are
+// past the marker. A cut holds its turn as it's made, whichever side it's on.
+pub data Attempt { cuts: List<Cut> = [], chosen: Int? = none, turned_back: Int = 0 }
+  where 0 <= turned_back <= cuts.size <= most_cuts
+
+pub fn Attempt.of(turns: [Turn], turned_back: Int = 0) -> Attempt {
+  require 0 <= turned_back <= turns.size <= most_cuts
+  claim result.turns() == turns and result.turned_back == turned_back
 
   var attempt = Attempt {}
   for turn in turns { attempt.add(turn) }
+  attempt.turned_back = turned_back
   attempt
 }
 
@@ -24,23 +37,39 @@ pub fn Attempt.turns(self) -> List<Turn> {
   @cuts.map(cut => cut.turn)
 }
 
+// How many cuts come before the marker.
+pub fn Attempt.marker(self) -> Int { @cuts.size - @turned_back }
+
+pub fn Attempt.cuts_on(self, side: Side) -> [Cut] {
+  if side == :yours { @cuts[..@marker()] } else { @cuts[@marker()..] }
+}
+
+pub fn Attempt.side_of(self, cut: Cut) -> Side {
+  if @cuts_on(:owners).any(other => other.id == cut.id) { :owners } else { :yours }
+}
+
 pub fn Attempt.is_full(self) -> Bool { @cuts.size == most_cuts }
 
 pub fn Attempt.chosen_cut(self) -> Cut? { @cuts.first_where(cut => cut.id == @chosen) }
 
-// Adds a turn after the others and chooses it, unless the floor can take no more.
-pub fn Attempt.add(edit self, turn: Turn) {
+// Adds a turn on one side of the marker, right beside it, and chooses it, unless the floor can take
+// no more.
+pub fn Attempt.add(edit self, turn: Turn, side: Side = :yours) {
+  spec before = (old self).cuts_on(:yours)
+  spec past = (old self).cuts_on(:owners)
   claim if old @cuts.size == 8 {
     self == old self
   } else {
     @chosen is some(id)
-      and @cuts == old @cuts + [Cut { id, turn }]
+      and @cuts == before + [Cut { id, turn }] + past
+      and @marker() == before.size + (if side == :yours { 1 } else { 0 })
       and every cut in old @cuts { cut.id != id }
   }
 
   if @is_full() { return }
   id = (@cuts.map(cut => cut.id).max() else 0) + 1
-  @cuts.push(Cut { id, turn })
+  @cuts.insert(@marker(), Cut { id, turn })
+  if side == :owners { @turned_back += 1 }
   @chosen = id
 }
 
@@ -50,8 +79,53 @@ pub fn Attempt.set_chosen_turn(edit self, turn: Turn) {
 }
 
 pub fn Attempt.remove_chosen(edit self) {
-  removed = @chosen.take()
-  @cuts.retain(cut => cut.id != removed)
+  claim every side: Side {
+    @cuts_on(side) == (old self).cuts_on(side).filter(cut => cut.id != old @chosen)
+  }
+
+  before = @cuts_on(:yours).filter(cut => cut.id != @chosen)
+  past = @cuts_on(:owners).filter(cut => cut.id != @chosen)
+  self = Attempt { cuts: before + past, turned_back: past.size }
+}
+
+// The ways that the marker can move.
+pub table Shift | cuts: Int {
+  earlier       | -1
+  later         | 1
+}
+
+pub fn Attempt.can_shift(self, shift: Shift) -> Bool { 0 <= @marker() + shift.cuts <= @cuts.size }
+
+pub fn Attempt.shift_marker(edit self, shift: Shift) {
+  claim @cuts == old @cuts and @chosen == old @chosen
+  claim if shift == :earlier { @marker() == max((old self).marker() - 1, 0) }
+  claim if shift == :later { @marker() == min((old self).marker() + 1, @cuts.size) }
+
+  if @can_shift(shift) { @turned_back -= shift.cuts }
+}
+
+// The list as the player sees it. The marker is a row like any other, so moving one row leaves the
+// rest on their sides of it.
+pub type Row = card(Cut) | marker
+
+// The marker has no id.
+pub fn Row.id(self) -> Int? { @cut()?.id }
+
+pub fn Row.cut(self) -> Cut? {
+  if self is :card(cut) { some(cut) } else { none }
+}
+
+pub fn Attempt.rows(self) -> List<Row> {
+  var all = @cuts.map(cut => Row.card(cut))
+  all.insert(@marker(), :marker)
+  all
+}
+
+// Takes this attempt's rows, in another order.
+pub fn Attempt.arrange(edit self, order: [Row]) {
+  marker = order.find(:marker) else panic("the marker has gone")
+  cuts = order.filter_map(row => row.cut())
+  self = Attempt { cuts, chosen: @chosen, turned_back: cuts.size - marker }
 }
 
 // The smallest changes that can be made to a turn.

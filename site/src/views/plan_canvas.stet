@@ -2,7 +2,8 @@ import browser
 import ../drawing/floors { Easel }
 import ../drawing/scenes { Scene, canvas_height, canvas_width }
 import ../game
-import ../pointing { Side }
+import ../pointing
+import ../rules/attempts { Side }
 import ../rules/gestures { Spot }
 
 var easel = Easel()
