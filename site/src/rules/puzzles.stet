@@ -1,7 +1,7 @@
 // A puzzle is two plans, and the owner's turns that change the first into the second.
-import ./attempts { most_cuts }
+import ./attempts { Attempt, Side, most_cuts }
 import ./plans { Cell, Plan, cell_count }
-import ./turntable { Turn }
+import ./turntable { Turn, reversed }
 
 // Only this file can make a Puzzle, so whatever the maker proposes has to get past
 // `Puzzle.checked`.
@@ -86,4 +86,34 @@ pub fn Puzzle.judge(self, turns: [Turn]) -> Verdict {
   wrong_cells = @day.after(turns).differences(@night)
   prove if wrong_cells.first() is some(cell) { wrong_cells.has(cell) }
   Verdict { wrong_cells }
+}
+
+// The plan that one side of the marker shows. The owner's is turned back by adding to the owner's
+// turns, since turning its cells would round them twice.
+pub fn Puzzle.on_show(self, attempt: Attempt, side: Side) -> Plan {
+  claim never panics
+
+  turns = attempt.turns()
+  match side {
+    :yours => @day.after(turns[..attempt.marker()])
+    :owners => @day.after(@answer + reversed(turns[attempt.marker()..]))
+  }
+}
+
+pub fn Puzzle.differences_on_show(self, attempt: Attempt) -> List<Cell> {
+  claim every cell: Cell {
+    result.has(cell)
+      == (@on_show(attempt, :yours).cells[cell] != @on_show(attempt, :owners).cells[cell])
+  }
+
+  @on_show(attempt, :yours).differences(@on_show(attempt, :owners))
+}
+
+// In a solved room, the marker stays at the end.
+pub fn Puzzle.settle_marker(self, edit attempt: Attempt) {
+  claim attempt.cuts == old attempt.cuts and attempt.chosen == old attempt.chosen
+  claim attempt.turned_back
+    == if @day.after(attempt.turns()) == @night { 0 } else { old attempt.turned_back }
+
+  if attempt.turned_back > 0 and @judge(attempt.turns()).is_solved() { attempt.turned_back = 0 }
 }

@@ -1,3 +1,4 @@
+import ./colors { Color }
 import ./samples { black, floor_with_rug, turn_at }
 
 // The rug is a foot square, just east of the peg at (5, 5).
@@ -48,4 +49,35 @@ test "any turns that give the same picture solve it" {
 
   // The rug's 36 cells are wrong where it is, and so are the 36 where it should be.
   expect puzzle.judge([]).wrong_cells.size == 72 and puzzle.judge([]).percent_alike() == 98
+}
+
+// Every cell of this floor has its own color, so nothing can go astray unseen.
+fn tiled_puzzle() -> Puzzle {
+  tiles = Plan.painted_by(point => Color(point.at_0 * 0x2f0b35 + point.at_90 * 0x0b3571))
+  answer = [turn_at(5, 5, 4, 1), turn_at(9, 6, 5, 7), turn_at(8, 3, 3, 10)]
+  Puzzle.checked(tiles, answer) else panic("it was discarded")
+}
+
+test "with the owner's turns, the two ends meet wherever the marker stands" {
+  (puzzle, marker) = (tiled_puzzle(), each(0..=3))
+  attempt = Attempt.of(puzzle.answer, turned_back: 3 - marker)
+  expect puzzle.on_show(attempt, :owners) == puzzle.day.after(puzzle.answer[..marker])
+  expect puzzle.differences_on_show(attempt) == []
+}
+
+test "the cards past the marker are turned back last first, and leave the other plan alone" {
+  puzzle = tiled_puzzle()
+  attempt = Attempt.of([half, turn_at(7, 5, 3, 2), turn_at(9, 5, 3, 5)], turned_back: 2)
+  expect puzzle.on_show(attempt, :yours) == puzzle.day.after([half])
+  expect puzzle.on_show(attempt, :owners)
+    == puzzle.day.after(puzzle.answer + [turn_at(9, 5, 3, 7), turn_at(7, 5, 3, 10)])
+}
+
+test "the marker goes to the end of a list that solves the room, and of no other" {
+  puzzle = tiled_puzzle()
+  var right = Attempt.of(puzzle.answer, turned_back: 2)
+  var wrong = Attempt.of(puzzle.answer[1..], turned_back: 2)
+  puzzle.settle_marker(edit right)
+  puzzle.settle_marker(edit wrong)
+  expect right == Attempt.of(puzzle.answer) and wrong.turned_back == 2
 }
