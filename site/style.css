@@ -100,16 +100,18 @@ h3 {
   grid-template-columns: 1fr 1fr;
   gap: 0.5rem 1.25rem;
 
-  figure { min-width: 0; margin: 0 }
+  figure { min-width: 0; margin: 0; container-type: inline-size }
 
   figcaption {
     display: flex;
     align-items: baseline;
-    justify-content: space-between;
+    gap: 0 0.75rem;
     margin: 0 0 0.25rem;
     color: var(--faded);
     font-size: 0.9rem;
   }
+
+  .likeness, .par { margin-left: auto }
 
   canvas {
     display: block;
@@ -127,6 +129,8 @@ h3 {
     &.finished { cursor: auto; touch-action: auto }
   }
 }
+
+.marker-controls { display: flex; align-items: center; justify-content: center; gap: 0.5rem; margin-top: 0.5rem }
 
 .guidance {
   display: grid;
@@ -195,7 +199,11 @@ html:has(.below.solved) { overflow-anchor: none }
   background: #2a1b24;
 
   &:has([aria-pressed="true"]) { border-color: var(--brass); background: #3d2a22 }
+  &:has(.back) { background: #1a2038 }
+  &:has(.marker) { border: 1px dashed var(--brass); background: none; color: var(--brass) }
 }
+
+.marker { font-size: 0.75rem; writing-mode: vertical-rl }
 
 button.turn {
   display: grid;

@@ -1,9 +1,19 @@
 // Help for a player who's stuck.
 import ./game
 import ./rules/hints { Hint }
+import ./rules/plans { Cell }
 
 pub var shows_differences = false
 var asked: Hint? = none
+
+// With the marker at the end, the plans on show are the ones that have just been judged.
+pub live differences: List<Cell> = if not @shows_differences {
+  []
+} else if game.attempt.turned_back == 0 {
+  game.verdict.wrong_cells
+} else {
+  game.room.puzzle.differences_on_show(game.attempt)
+}
 
 live next_hint = due_hint(can_cut: not game.attempt.is_full())
 

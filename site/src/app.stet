@@ -3,9 +3,10 @@ import icons { Icon }
 import widgets/tooltips
 import ./game
 import ./keys
+import ./pointing
 import ./showing
 import ./sound
-import ./views/bench { AidButtons, Controls, HistoryButtons, TurnList }
+import ./views/bench { AidButtons, Controls, HistoryButtons, MarkerControls, TurnList }
 import ./views/candlestick { Candlestick }
 import ./views/guidance { Guidance }
 import ./views/help { Help }
@@ -23,6 +24,7 @@ view Page() {
     <main>
       <RoomHeading/>
       <Plans/>
+      <MarkerControls/>
       <Guidance/>
       <Bench/>
     </main>
@@ -45,18 +47,22 @@ view Plans() {
     <figure>
       <figcaption>
         <h3>"For visitors"</h3>
+        <span class="tally">"{pointing.preview.marker().with_noun("card", "cards")} made"</span>
         <span class="likeness">"{game.verdict.percent_alike()}% alike"</span>
       </figcaption>
-      <PlanCanvas side={:yours} scene={showing.your_room} label="Your room"/>
+      <PlanCanvas scene={showing.your_room} label="Your room"/>
     </figure>
     <figure>
       <figcaption>
         <h3>"After dark"</h3>
+        <span class="tally">
+          "{pointing.preview.turned_back.with_noun("card", "cards")} turned back"
+        </span>
         <span class="par">
           "The owner does it in {game.room.puzzle.answer.size.with_noun("turn", "turns")}"
         </span>
       </figcaption>
-      <PlanCanvas side={:owners} scene={showing.night_plan} label="The plan for after dark"/>
+      <PlanCanvas scene={showing.night_plan} label="The plan for after dark"/>
     </figure>
   </div>
 }

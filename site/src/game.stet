@@ -5,7 +5,7 @@ import extra/undo
 import ./house
 import ./making/maker { Recipe }
 import ./notebook
-import ./rules/attempts { Attempt, Nudge, nudged }
+import ./rules/attempts { Attempt, Nudge, Shift, nudged }
 import ./rules/turntable { Circle, Turn }
 import ./sound
 
@@ -51,11 +51,16 @@ task follow_other_tabs {
 
 fn save() { notebook.write(@room.recipe, @turns, @is_solved) }
 
+fn settled(take next: Attempt) -> Attempt {
+  @room.puzzle.settle_marker(edit next)
+  next
+}
+
 // Every change that the player makes to the turntables comes through here, and is one step for
 // Undo.
 pub fn commit(next: Attempt) {
-  before = replace(edit @attempt, next)
-  if next.cuts == before.cuts { return }
+  before = replace(edit @attempt, settled(next))
+  if @attempt.rows() == before.rows() { return }
   @history.record(before)
   save()
   if @is_solved { sound.chime() } else { sound.click() }
@@ -66,6 +71,17 @@ fn change(make_change: fn(edit Attempt)) {
   make_change(edit next)
   commit(next)
 }
+
+// Moving the marker isn't a step for Undo.
+fn move_marker(make_move: fn(edit Attempt)) {
+  var next = copy @attempt
+  make_move(edit next)
+  before = replace(edit @attempt, settled(next))
+  if @attempt == before { return }
+  sound.click()
+}
+
+pub fn shift_marker(shift: Shift) { move_marker(it => it.shift_marker(shift)) }
 
 pub fn choose(id: Int?) { @attempt.chosen = id }
 
@@ -90,7 +106,11 @@ pub fn nudge_chosen(nudge: Nudge) {
 
 pub fn remove_chosen() { change(it => it.remove_chosen()) }
 
-pub fn reorder(move: sortable.Move<Int>) { change(it => move.apply(edit it.cuts, cut => cut.id)) }
+pub fn reorder(move: sortable.Move<Int?>) {
+  var rows = @attempt.rows()
+  move.apply(edit rows, row => row.id())
+  if move.id is none { move_marker(it => it.arrange(rows)) } else { change(it => it.arrange(rows)) }
+}
 
 pub fn start_over() { commit(Attempt {}) }
 

@@ -22,10 +22,22 @@ pub fn color_at(tab: BrowserTab, plan: Str, x: F64, y: F64) -> Color {
 
 pub fn listed(tab: BrowserTab) -> List<Text> { tab.texts(css(".turn")) }
 
+// The list's rows, as in "M6 | G3", with a bar for the marker.
+pub fn lineup(tab: BrowserTab) -> Text {
+  rows = tab.texts(css(".turn span, .marker"))
+  rows.map(row => if row == "Marker" { "|" } else { Text(row.cut(',').0) }).join(" ")
+}
+
+pub fn tallies(tab: BrowserTab) -> List<Text> { tab.texts(css(".tally")) }
+
 pub fn likeness(tab: BrowserTab) -> Text { tab.texts(css(".likeness")).join("") }
 
 pub fn click_times(tab: BrowserTab, button: Str, times: Int) {
   for _ in 0..times { tab.click(button) }
+}
+
+pub fn press_all(tab: BrowserTab, keys: Str) {
+  for key in keys.split(' ') { tab.press(key) }
 }
 
 pub fn point_at(tab: BrowserTab, plan: Str, spot: (F64, F64)) {

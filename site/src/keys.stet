@@ -4,12 +4,13 @@ import ./aids
 import ./animation
 import ./game
 import ./pointing
-import ./rules/attempts { Nudge }
+import ./rules/attempts { Nudge, Shift }
 import ./words
 
 pub type Action =
   | cut
   | nudge(Nudge)
+  | shift(Shift)
   | choose_next
   | remove
   | let_go
@@ -30,6 +31,11 @@ pub table key_of(nudge: Nudge) -> Str {
   :right            => "right"
 }
 
+pub table key_for(shift: Shift) -> Str {
+  :earlier => ","
+  :later   => "."
+}
+
 pub const commands = all_commands()
 
 fn all_commands() -> List<Command<Action>> {
@@ -38,6 +44,12 @@ fn all_commands() -> List<Command<Action>> {
     id: Action.nudge(nudge),
     label: words.nudge(nudge),
     keys: key_of(nudge),
+  })
+
+  all += Shift.all.map(shift => Command {
+    id: Action.shift(shift),
+    label: words.shift(shift),
+    keys: key_for(shift),
   })
 
   all + [
@@ -66,7 +78,7 @@ fn applies(action: Action) -> Bool {
     :undo | :redo | :differences => true
     :pull => game.is_solved
     :nudge(_) | :remove => not game.is_solved and game.attempt.chosen is not none
-    :cut | :choose_next | :let_go | :hint => not game.is_solved
+    :cut | :shift(_) | :choose_next | :let_go | :hint => not game.is_solved
   }
 }
 
@@ -74,6 +86,7 @@ fn run(action: Action) {
   match action {
     :cut => game.cut_in_middle()
     :nudge(nudge) => game.nudge_chosen(nudge)
+    :shift(shift) => game.shift_marker(shift)
     :choose_next => game.choose_next()
     :remove => game.remove_chosen()
     :let_go => if pointing.drag is none { game.choose(none) } else { pointing.drop_drag() }

@@ -1,11 +1,7 @@
-import test_tabs { BrowserTab, role, wait }
-import ./helpers { advice, hold, likeness, listed, open_still, your_room }
+import test_tabs { role, wait }
+import ./helpers { advice, hold, likeness, listed, open_still, press_all, your_room }
 
 with test_tabs
-
-fn press_all(tab: BrowserTab, keys: Str) {
-  for key in keys.split(' ') { tab.press(key) }
-}
 
 test "the keys alone can solve a room and pull the candlestick, and can't then disturb it" {
   tab = open_still()

@@ -1,8 +1,8 @@
 // How the page words turns and hints.
-import ./rules/attempts { Nudge, shorter_way }
+import ./rules/attempts { Nudge, Shift, Side, shorter_way }
 import ./rules/geometry { Steps, half_turn }
 import ./rules/hints { Hint }
-import ./rules/turntable { Circle }
+import ./rules/turntable { Circle, Turn }
 
 pub fn circle(it: Circle) -> Text { "{it.peg_name()}, radius {it.radius}" }
 
@@ -10,6 +10,17 @@ pub fn angle(steps: Steps) -> Text {
   if steps == 0 { return "not turned" }
   if steps == half_turn { return "half a turn" }
   "{shorter_way(steps).abs() * 30}° {if steps < half_turn { "clockwise" } else { "counterclockwise" }}"
+}
+
+// How a turn goes on the plan that its card is on.
+pub fn turning(turn: Turn, side: Side) -> Text {
+  said = angle(side.facing(turn).steps)
+  if side == :owners and turn.steps != 0 { "turned back {said}" } else { said }
+}
+
+pub table shift(it: Shift) -> Str {
+  :earlier => "Earlier"
+  :later   => "Later"
 }
 
 pub table nudge(it: Nudge) -> Str {

@@ -3,6 +3,7 @@ import browser
 import ../art/shapes { radians }
 import ../making/maker { Recipe, Room }
 import ../making/parlor
+import ../rules/attempts { Side }
 import ../rules/turntable { Circle, Turn, columns, foot, reversed, rows }
 import ./brush { Pen, draw_layer, trace_circle }
 
@@ -20,17 +21,17 @@ pub fn swings(turns: [Turn]) -> List<Swing> {
 // Canvases that aren't on the page. They're large, so one easel serves for every room.
 pub type Easel {
   day: Pen,
-  night: Pen,
-  turned: Pen,
+  yours: Pen,
+  owners: Pen,
   spare: Pen,
 
   // What they show now, so that they're only painted again when that changes.
   recipe: Recipe? = none,
-  turned_by: List<Swing>? = none,
+  turned_by: Map<Side, List<Swing>> = Map(),
 }
 
 pub fn Easel.new() -> Easel {
-  Easel { day: new_sheet(), night: new_sheet(), turned: new_sheet(), spare: new_sheet() }
+  Easel { day: new_sheet(), yours: new_sheet(), owners: new_sheet(), spare: new_sheet() }
 }
 
 fn new_sheet() -> Pen {
@@ -58,23 +59,21 @@ fn Easel.paint_day(self, room: Room) {
   @day.restore()
 }
 
-// The picture of a room's first plan after these turns. It lasts until the next call.
-pub fn Easel.picture(edit self, room: Room, turns: [Swing]) -> HTMLCanvasElement {
-  answer = swings(room.puzzle.answer)
+// The picture of a room's first plan after these turns. It lasts until the next call for that side.
+pub fn Easel.picture(edit self, room: Room, side: Side, turns: [Swing]) -> HTMLCanvasElement {
   if @recipe != room.recipe {
     @paint_day(room)
-    @paint_turned(@night, answer)
     @recipe = room.recipe
-    @turned_by = none
+    @turned_by.clear()
   }
 
-  if turns == answer { return @night.canvas }
-  if @turned_by != turns {
-    @paint_turned(@turned, turns)
-    @turned_by = turns
+  sheet = if side == :yours { @yours } else { @owners }
+  if @turned_by.get(side) != turns {
+    @paint_turned(sheet, turns)
+    @turned_by[side] = turns
   }
 
-  @turned.canvas
+  sheet.canvas
 }
 
 fn Easel.paint_turned(self, sheet: Pen, turns: [Swing]) {

@@ -1,6 +1,7 @@
 // Draws one of the two plans on its canvas.
 import browser
 import ../making/maker { Room }
+import ../rules/attempts { Side }
 import ../rules/gestures { Spot }
 import ../rules/turntable { column_name, columns, foot, rows }
 import ./brush { Pen, plan_height, plan_width, stroke, trace_circle }
@@ -21,6 +22,7 @@ pub fn spot_at(across: F64, down: F64) -> Spot {
 
 // All that a canvas shows of a room. It's drawn again whenever this changes.
 pub data Scene {
+  side: Side,
   swings: List<Swing>,
   darkness: F64 = 0.0,
   power: F64 = 0.0,
@@ -35,7 +37,7 @@ pub fn draw(pen: Pen, edit easel: Easel, room: Room, scene: Scene, shown_width: 
   pen.scale(pixels_per_inch, pixels_per_inch)
   pen.translate(frame, frame)
   draw_frame(pen, type_size(shown_width))
-  pen.draw_image(easel.picture(room, scene.swings), 0, 0, plan_width, plan_height)
+  pen.draw_image(easel.picture(room, scene.side, scene.swings), 0, 0, plan_width, plan_height)
   lighting.draw_shadows(pen, scene.darkness)
   if scene.power > 0.0 {
     lighting.draw_running(pen, room.workshop.machines(), scene.power, scene.seconds)

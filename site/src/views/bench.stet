@@ -5,7 +5,7 @@ import ../aids
 import ../game
 import ../keys
 import ../pointing
-import ../rules/attempts { Cut, Nudge }
+import ../rules/attempts { Cut, Nudge, Row, Shift }
 import ../words
 import ./rooms { WayOnward }
 
@@ -15,29 +15,37 @@ pub view TurnList() {
   } else {
     <Sortable
       class="turns"
-      items={pointing.preview.cuts}
-      id={cut => cut.id}
-      name={cut => words.circle(cut.turn.circle)}
+      items={pointing.preview.rows()}
+      id={row => row.id()}
+      name={name_of}
       label="Your turns, in order"
       flow={:across}
       on.move={game.reorder(value)}
     >
-      view row(cut) { <TurnCard cut={cut}/> }
+      view row(row) {
+        if row is :card(cut) { <TurnCard cut={cut}/> } else { <span class="marker">"Marker"</span> }
+      }
     </Sortable>
   }
 }
 
+fn name_of(row: Row) -> Text {
+  if row is :card(cut) { words.circle(cut.turn.circle) } else { "the marker" }
+}
+
 view TurnCard(cut: Cut) {
   live place = pointing.preview.cuts.find_where(other => other.id == cut.id) else 0
+  live side = pointing.preview.side_of(cut)
 
   <button
     class="plain turn"
+    class.back={@side == :owners}
     aria-pressed={pointing.preview.chosen == cut.id}
     on.click={game.choose(cut.id)}
   >
     <b>"{@place + 1}"</b>
     <span>" {words.circle(cut.turn.circle)} "</span>
-    <small>{words.angle(cut.turn.steps)}</small>
+    <small>{words.turning(cut.turn, @side)}</small>
   </button>
 }
 
@@ -94,6 +102,30 @@ pub view Controls() {
       <Icon name={icons.trash_2}/>"Remove"
     </Control>
     if game.is_solved { <WayOnward/> }
+  </div>
+}
+
+view ShiftButton(shift: Shift, children: view()) {
+  <Control
+    class="small"
+    data-tip="Move the marker"
+    data-tip-keys={keys.key_for(shift)}
+    is_possible={game.attempt.can_shift(shift)}
+    on.press={game.shift_marker(shift)}
+  >
+    children()
+  </Control>
+}
+
+// These go right under the plans, so that a phone can show them and both plans at once.
+pub view MarkerControls() {
+  <div class="marker-controls" role="group" aria-label="The marker">
+    <ShiftButton shift={:earlier}>
+      <Icon name={icons.chevron_left}/>{words.shift(:earlier)}
+    </ShiftButton>
+    <ShiftButton shift={:later}>
+      {words.shift(:later)}<Icon name={icons.chevron_right}/>
+    </ShiftButton>
   </div>
 }
 

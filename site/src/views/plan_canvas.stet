@@ -3,7 +3,6 @@ import ../drawing/floors { Easel }
 import ../drawing/scenes { Scene, canvas_height, canvas_width }
 import ../game
 import ../pointing
-import ../rules/attempts { Side }
 import ../rules/gestures { Spot }
 
 var easel = Easel()
@@ -12,7 +11,7 @@ fn spot_of(event: PointerEvent) -> Spot {
   scenes.spot_at(event.x / event.width, event.y / event.height)
 }
 
-pub view PlanCanvas(side: Side, scene: Scene, label: Str) {
+pub view PlanCanvas(scene: Scene, label: Str) {
   var pen: CanvasRenderingContext2D? = none
   var shown_width = F64(canvas_width)
 
@@ -37,8 +36,8 @@ pub view PlanCanvas(side: Side, scene: Scene, label: Str) {
     class.finished={game.is_solved}
     class.turning={pointing.grip is some(:turning(_))}
     class.moving={pointing.grip is some(:moving(_))}
-    on.pointerdown={if event.button == 0 { pointing.begin(event.id, side, spot_of(event)) }}
-    on.pointermove={pointing.follow(event.id, side, spot_of(event))}
+    on.pointerdown={if event.button == 0 { pointing.begin(event.id, scene.side, spot_of(event)) }}
+    on.pointermove={pointing.follow(event.id, scene.side, spot_of(event))}
     on.pointerup={pointing.lift(event.id)}
     on.pointercancel={pointing.cancel(event.id)}
     on.pointerleave={pointing.leave()}
