@@ -5,7 +5,7 @@ import extra/undo
 import ./house
 import ./making/maker { Recipe }
 import ./notebook
-import ./rules/attempts { Attempt, Nudge, Shift, nudged }
+import ./rules/attempts { Attempt, Nudge, Shift, Side }
 import ./rules/turntable { Circle, Turn }
 import ./sound
 
@@ -14,6 +14,9 @@ live addressed = house.recipe_from(router.query("turns"), router.query("seed"))
 pub var room = maker.make(wanted_recipe())
 pub var attempt = Attempt.of(notebook.turns_in(@room.recipe))
 pub var history = undo.History<Attempt>.new()
+
+// The side of the marker that new circles go on. "Work backward" makes it the owner's.
+pub var working_side = Side.yours
 
 pub live turns = @attempt.turns()
 pub live verdict = @room.puzzle.judge(@attempt.turns())
@@ -90,17 +93,17 @@ pub fn choose_next() {
   choose(@attempt.cuts.get(place + 1)?.id else @attempt.cuts.first()?.id)
 }
 
+pub fn toggle_backward() { @working_side = if @working_side == :yours { :owners } else { :yours } }
+
 pub fn cut_in_middle() {
-  change(it => it.add(Turn { circle: Circle { column: 8, row: 6, radius: 3 }, steps: 0 }))
+  circle = Circle { column: 8, row: 6, radius: 3 }
+  change(it => it.add(Turn { circle, steps: 0 }, side: @working_side))
 }
 
-pub fn can_nudge(nudge: Nudge) -> Bool {
-  @attempt.chosen_cut() is some(cut) and nudged(cut.turn, nudge) is not none
-}
+pub fn can_nudge(nudge: Nudge) -> Bool { @attempt.chosen_nudged(nudge) is not none }
 
 pub fn nudge_chosen(nudge: Nudge) {
-  cut = @attempt.chosen_cut() else return
-  turn = nudged(cut.turn, nudge) else return
+  turn = @attempt.chosen_nudged(nudge) else return
   change(it => it.set_chosen_turn(turn))
 }
 

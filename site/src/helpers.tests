@@ -1,5 +1,5 @@
 // Steps and questions that the page tests share.
-import test_tabs { BrowserTab, css, open_blank_tab, role }
+import test_tabs { BrowserTab, css, open_blank_tab, role, wait }
 import ./rules/colors { Color }
 import ./rules/turntable { Turn }
 
@@ -68,6 +68,14 @@ pub fn survey(tab: BrowserTab, plan: Str) -> List<Color> {
   })
 }
 
+// The same, with no turntable chosen and nothing under the pointer.
+pub fn survey_at_rest(tab: BrowserTab, plan: Str) -> List<Color> {
+  tab.press("escape")
+  tab.hover("Undo")
+  wait(1s)
+  survey(tab, plan)
+}
+
 // The first room is half a turn about G3.
 pub fn solve_first_room(tab: BrowserTab) {
   drag(tab, your_room(), (7.0, 3.0), (10.0, 3.0))
@@ -80,6 +88,16 @@ pub fn make_turn(tab: BrowserTab, turn: Turn) {
   angle = F64(turn.steps * 30).to_radians()
   drag(tab, night_plan(), (x, y), (x + radius, y))
   drag(tab, your_room(), (x, y - radius), (x + radius * angle.sin(), y - radius * angle.cos()))
+}
+
+// With "Work backward" on, traces a circle on the owner's plan, and turns it back there by the turn's
+// angle.
+pub fn turn_back(tab: BrowserTab, turn: Turn) {
+  (x, y, radius) = (F64(turn.circle.column), F64(turn.circle.row), F64(turn.circle.radius))
+  angle = F64(turn.steps * 30).to_radians()
+  tab.press("escape")
+  drag(tab, night_plan(), (x, y), (x + radius, y))
+  drag(tab, night_plan(), (x, y - radius), (x + radius * angle.sin(), y - radius * angle.cos()))
 }
 
 // The machines stand still for those who ask for less motion, so the pictures can be compared.

@@ -11,6 +11,7 @@ pub type Action =
   | cut
   | nudge(Nudge)
   | shift(Shift)
+  | backward
   | choose_next
   | remove
   | let_go
@@ -53,6 +54,7 @@ fn all_commands() -> List<Command<Action>> {
   })
 
   all + [
+    Command { id: :backward, label: "Work backward", keys: "b" },
     Command { id: :choose_next, label: "Choose the next turntable", keys: "c" },
     Command { id: :remove, label: "Remove", keys: "x" },
     Command { id: :let_go, label: "Let go", keys: "escape" },
@@ -75,7 +77,7 @@ pub fn press(event: KeyEvent) {
 // A key that doesn't apply is left to the browser, so the arrows can still scroll the page.
 fn applies(action: Action) -> Bool {
   match action {
-    :undo | :redo | :differences => true
+    :backward | :undo | :redo | :differences => true
     :pull => game.is_solved
     :nudge(_) | :remove => not game.is_solved and game.attempt.chosen is not none
     :cut | :shift(_) | :choose_next | :let_go | :hint => not game.is_solved
@@ -87,6 +89,7 @@ fn run(action: Action) {
     :cut => game.cut_in_middle()
     :nudge(nudge) => game.nudge_chosen(nudge)
     :shift(shift) => game.shift_marker(shift)
+    :backward => game.toggle_backward()
     :choose_next => game.choose_next()
     :remove => game.remove_chosen()
     :let_go => if pointing.drag is none { game.choose(none) } else { pointing.drop_drag() }

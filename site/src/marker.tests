@@ -2,9 +2,8 @@
 import test_tabs { BrowserTab, css, wait }
 import ./helpers {
   click_times, likeness, lineup, listed, make_turn, night_plan, open_still, press_all, survey,
-  tallies, your_room,
+  survey_at_rest, tallies, your_room,
 }
-import ./rules/colors { Color }
 import ./rules/samples { turn_at }
 
 with test_tabs
@@ -15,14 +14,6 @@ fn open_at_both_ends() -> BrowserTab {
   for turn in [turn_at(13, 6, 3, 4), turn_at(7, 3, 2, 8)] { make_turn(tab, turn) }
   tab.click("Earlier")
   tab
-}
-
-// A plan with no turntable chosen, and nothing under the pointer.
-fn survey_at_rest(tab: BrowserTab, plan: Str) -> List<Color> {
-  tab.press("escape")
-  tab.hover("Undo")
-  wait(1s)
-  survey(tab, plan)
 }
 
 test "Earlier and Later move the marker as far as the ends, and the score stays as it is" {

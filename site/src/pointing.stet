@@ -18,13 +18,13 @@ pub live drag = if @press is some(held) and held.began_with == game.attempt {
 
 // The attempt as it would be if the pointer were lifted now.
 pub live preview = if @drag is some(drag) and not drag.is_tap {
-  drag.outcome(game.attempt)
+  drag.outcome(game.attempt, game.working_side)
 } else {
   game.attempt
 }
 
 // What a press would do where the pointer is, or what it's doing.
-pub live grip = @drag?.grip else @hover.map(((side, spot)) => grip_on(side, spot))
+pub live grip = @drag?.grip else @hover.map(((side, spot)) => grip_at(side, spot, game.attempt))
 
 pub live aimed_peg = if @grip == :cutting {
   (@drag?.from else @hover?.1)?.nearest_peg()
@@ -32,17 +32,12 @@ pub live aimed_peg = if @grip == :cutting {
   none
 }
 
-// The owner's plan has no handles, but a circle can be traced on it.
-fn grip_on(side: Side, spot: Spot) -> Grip {
-  grip_at(spot, if side == :yours { game.attempt.chosen_cut() } else { none })
-}
-
 pub fn begin(pointer: Int, side: Side, spot: Spot) {
   if game.is_solved { return }
   if @drag is not none and @press?.pointer != pointer { return }
   @press = Press {
     pointer,
-    drag: Drag { grip: grip_on(side, spot), from: spot, to: spot },
+    drag: Drag { side, grip: grip_at(side, spot, game.attempt), from: spot, to: spot },
     began_with: game.attempt,
   }
 }
@@ -58,7 +53,7 @@ pub fn lift(pointer: Int) {
   if @press?.pointer != pointer { return }
   finished = copy @drag
   @press = none
-  if finished is some(done) { game.commit(done.outcome(game.attempt)) }
+  if finished is some(done) { game.commit(done.outcome(game.attempt, game.working_side)) }
 }
 
 pub fn cancel(pointer: Int) {

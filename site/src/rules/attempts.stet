@@ -151,6 +151,13 @@ pub fn nudged(turn: Turn, nudge: Nudge) -> Turn? {
   }
 }
 
+// The chosen turn, once it's nudged on the plan that shows it.
+pub fn Attempt.chosen_nudged(self, nudge: Nudge) -> Turn? {
+  cut = try @chosen_cut()
+  side = @side_of(cut)
+  side.facing(try nudged(side.facing(cut.turn), nudge))
+}
+
 // The largest circle that fits about a peg.
 pub fn largest_radius(column: Int, row: Int) -> Int {
   min(min(min(column, columns - column), min(row, rows - row)), max_radius)

@@ -1,7 +1,7 @@
 // What a press and a drag on a plan mean. A drag never changes the attempt that it's given. It only
 // says what the attempt would become, so one that's interrupted leaves nothing to clean up.
 import math { tau }
-import ./attempts { Attempt, Cut, largest_radius }
+import ./attempts { Attempt, Cut, Side, largest_radius }
 import ./geometry { steps_around }
 import ./turntable { Circle, Turn, columns, rows }
 
@@ -38,11 +38,15 @@ pub fn handle_of(circle: Circle, steps: F64) -> Spot {
   Spot { x: F64(circle.column) + reach * angle.sin(), y: F64(circle.row) - reach * angle.cos() }
 }
 
+// A grip holds a turn as it goes on the plan that was pressed.
 pub type Grip = cutting | turning(Turn) | moving(Turn)
 
-// Only the chosen turntable can be gripped, so that new circles can start inside the others.
-pub fn grip_at(spot: Spot, chosen: Cut?) -> Grip {
-  turn = chosen?.turn else return :cutting
+// Only the chosen turntable can be gripped, so that new circles can start inside the others. It has
+// no handle on the other plan.
+pub fn grip_at(side: Side, spot: Spot, attempt: Attempt) -> Grip {
+  chosen = attempt.chosen_cut() else return :cutting
+  if attempt.side_of(chosen) != side { return :cutting }
+  turn = side.facing(chosen.turn)
   from_center = spot.distance_to(center_of(turn.circle))
   past_rim = from_center - F64(turn.circle.radius)
   if from_center < pin_reach { return :moving(turn) }
@@ -55,38 +59,49 @@ pub fn grip_at(spot: Spot, chosen: Cut?) -> Grip {
   :cutting
 }
 
-pub data Drag { grip: Grip, from: Spot, to: Spot, is_tap: Bool = true }
+pub data Drag { side: Side, grip: Grip, from: Spot, to: Spot, is_tap: Bool = true }
 
 pub fn Drag.follow(edit self, spot: Spot) {
   @to = spot
   if spot.distance_to(@from) > tap_reach { @is_tap = false }
 }
 
-// What the attempt becomes if the pointer is lifted now.
-pub fn Drag.outcome(self, take attempt: Attempt) -> Attempt {
+// What the attempt becomes if the pointer is lifted now. A new circle goes on `working_side`,
+// whichever plan it's traced on.
+pub fn Drag.outcome(self, take attempt: Attempt, working_side: Side) -> Attempt {
   if @is_tap {
-    if @grip == :cutting { attempt.chosen = cut_under(@from, attempt.cuts)?.id }
+    if @grip == :cutting {
+      tapped = cut_under(@from, attempt.cuts_on(@side)) else cut_under(@from, attempt.cuts)
+      attempt.chosen = tapped?.id
+    }
+
     return attempt
   }
 
   match @grip {
-    :cutting => if @new_circle() is some(circle) { attempt.add(Turn { circle, steps: 0 }) }
+    :cutting => if @new_circle() is some(circle) {
+      attempt.add(Turn { circle, steps: 0 }, side: working_side)
+    }
     :turning(turn) => {
       steps = (turn.steps + @sweep(turn).round().to_int_clamped()).floor_mod(steps_around)
-      attempt.set_chosen_turn(Turn { ..turn, steps })
+      attempt.set_chosen_turn(@side.facing(Turn { ..turn, steps }))
     }
     :moving(turn) => {
       (column, row) = @to.nearest_peg(margin: turn.circle.radius)
-      attempt.set_chosen_turn(Turn { ..turn, circle: Circle { ..turn.circle, column, row } })
+      circle = Circle { ..turn.circle, column, row }
+      attempt.set_chosen_turn(@side.facing(Turn { ..turn, circle }))
     }
   }
 
   attempt
 }
 
-// How far past its nearest step the turntable is being held.
+// How far past its nearest step the turn is being held, going by the way that it's made.
 pub fn Drag.slack(self) -> F64 {
-  if not @is_tap and @grip is :turning(turn) { @sweep(turn) - @sweep(turn).round() } else { 0.0 }
+  if @is_tap { return 0.0 }
+  :turning(turn) = @grip else return 0.0
+  past = @sweep(turn) - @sweep(turn).round()
+  if @side == :yours { past } else { -past }
 }
 
 fn Drag.sweep(self, turn: Turn) -> F64 {

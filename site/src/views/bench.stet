@@ -126,6 +126,15 @@ pub view MarkerControls() {
     <ShiftButton shift={:later}>
       {words.shift(:later)}<Icon name={icons.chevron_right}/>
     </ShiftButton>
+    <label data-tip="Cut new circles past the marker" data-tip-keys="B">
+      <input
+        type="checkbox"
+        role="switch"
+        checked={game.working_side == :owners}
+        on.change={game.toggle_backward()}
+      />
+      "Work backward"
+    </label>
   </div>
 }
 
