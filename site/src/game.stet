@@ -12,7 +12,7 @@ import ./sound
 live addressed = house.recipe_from(router.query("turns"), router.query("seed"))
 
 pub var room = maker.make(wanted_recipe())
-pub var attempt = Attempt.of(notebook.turns_in(@room.recipe))
+pub var attempt = settled(notebook.attempt_in(@room.recipe))
 pub var history = undo.History<Attempt>.new()
 
 // The side of the marker that new circles go on. "Work backward" makes it the owner's.
@@ -21,7 +21,7 @@ pub var working_side = Side.yours
 pub live turns = @attempt.turns()
 pub live verdict = @room.puzzle.judge(@attempt.turns())
 pub live is_solved = @verdict.is_solved()
-live saved_turns = notebook.turns_in(@room.recipe)
+live saved = notebook.attempt_in(@room.recipe)
 
 // An address that names no room leads to the first one that's still to be solved.
 fn wanted_recipe() -> Recipe {
@@ -34,25 +34,27 @@ task follow_address {
   recipe = wanted_recipe()
   if recipe != @room.recipe {
     @room = maker.make(recipe)
-    @attempt = Attempt.of(notebook.turns_in(recipe))
+    @attempt = settled(notebook.attempt_in(recipe))
     @history.clear()
   }
 
   if @addressed is none { router.replace(house.address_of(recipe)) }
 }
 
-// What another tab does in this room is a step for Undo here too. Clearing the history instead
-// would leave no way back to the turns that this tab was showing.
+// What another tab does to this room's turns is a step for Undo here too. Clearing the history
+// instead would leave no way back to the turns that this tab was showing.
 task follow_other_tabs {
-  restart on @saved_turns
+  restart on @saved
 
-  if @saved_turns != @turns {
-    theirs = Attempt.of(@saved_turns)
+  if @saved.turns() != @turns {
+    theirs = settled(@saved)
     @history.record(replace(edit @attempt, theirs))
+  } else if @saved.turned_back != @attempt.turned_back {
+    @attempt = settled(Attempt { ..@attempt, turned_back: @saved.turned_back })
   }
 }
 
-fn save() { notebook.write(@room.recipe, @turns, @is_solved) }
+fn save() { notebook.write(@room.recipe, @attempt, @is_solved) }
 
 fn settled(take next: Attempt) -> Attempt {
   @room.puzzle.settle_marker(edit next)
@@ -81,6 +83,7 @@ fn move_marker(make_move: fn(edit Attempt)) {
   make_move(edit next)
   before = replace(edit @attempt, settled(next))
   if @attempt == before { return }
+  save()
   sound.click()
 }
 
@@ -93,7 +96,9 @@ pub fn choose_next() {
   choose(@attempt.cuts.get(place + 1)?.id else @attempt.cuts.first()?.id)
 }
 
-pub fn toggle_backward() { @working_side = if @working_side == :yours { :owners } else { :yours } }
+pub fn toggle_backward() {
+  @working_side = if @working_side == :yours { :owners } else { :yours }
+}
 
 pub fn cut_in_middle() {
   circle = Circle { column: 8, row: 6, radius: 3 }

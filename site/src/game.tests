@@ -1,7 +1,7 @@
 import random
 import test_tabs { BrowserTab, css, open_blank_tab, open_tab, role, wait }
 import ./helpers {
-  likeness, listed, make_turn, night_plan, open_still, solve_first_room, survey, your_room,
+  likeness, lineup, listed, make_turn, night_plan, open_still, solve_first_room, survey, your_room,
 }
 import ./rules/samples { turn_at }
 
@@ -125,10 +125,13 @@ test "turns that can't be saved stay on the floor, whatever another tab saves" {
 }
 
 // A change is made to the turns that a tab shows, so a tab that's behind would erase some.
-test "whatever three tabs do, each shows the turns that were last left in its room" {
+test "whatever three tabs do, each shows the turns and the marker that were last left in its room" {
   set_time_limit(2m)
   tabs = List.filled_by(3, _ => open_still())
-  keys = ["n", "n", "n", "e", "s", "down", "c", "x", "ctrl+z", "ctrl+z", "ctrl+shift+z"]
+  keys = [
+    "n", "n", "n", "e", "s", "down", "c", "x", "ctrl+z", "ctrl+z", "ctrl+shift+z", "b", ",", ",",
+    ".",
+  ]
   var rng = random.new(1), left_in = Map<Text, List<Text>>()
   for _ in 0..80 {
     tab = tabs[rng.below(tabs.size)]
@@ -138,12 +141,12 @@ test "whatever three tabs do, each shows the turns that were last left in its ro
       2 => tab.click("III, The Library")
       else => {
         tab.press(keys[rng.below(keys.size)])
-        left_in[room_name(tab)] = listed(tab)
+        left_in[room_name(tab)] = listed(tab) + [lineup(tab)]
       }
     }
 
     for other in tabs {
-      expect listed(other) == (left_in.get(room_name(other)) else [])
+      expect listed(other) + [lineup(other)] == (left_in.get(room_name(other)) else [""])
     }
   }
 

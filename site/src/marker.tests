@@ -106,3 +106,31 @@ test "in a solved room, nothing takes the marker from the end" {
   tab.click("Undo")
   expect lineup(tab) == "I3 | E3"
 }
+
+test "a reload keeps the marker and the plans, but not the switch, and so does another room" {
+  tab = open_at_both_ends()
+  tab.click("Work backward")
+  plans = [survey_at_rest(tab, your_room()), survey_at_rest(tab, night_plan())]
+  tab.reload()
+  expect lineup(tab) == "M6 | G3" and not tab.is_checked("Work backward")
+  expect [survey_at_rest(tab, your_room()), survey_at_rest(tab, night_plan())] == plans
+  tab.click("III, The Library")
+  press_all(tab, "n n , ,")
+  tab.click("V, The Card Room")
+  expect lineup(tab) == "M6 | G3"
+  tab.back()
+  expect lineup(tab) == "| H6 H6"
+}
+
+test "two tabs keep the marker in step, and moving it is a step for Undo in neither" {
+  (first, second) = (open_at_both_ends(), open_still("/?turns=3&seed=6"))
+  first.click(css(".turn", showing: "M6"))
+  expect lineup(second) == "M6 | G3"
+  second.click("Later")
+  expect lineup(first) == "M6 G3 |" and lineup(second) == "M6 G3 |"
+  expect first.has_text(css(".turn[aria-pressed=true]"), "M6")
+  first.click("Earlier")
+  expect lineup(second) == "M6 | G3" and second.is_disabled("Undo")
+  first.click("Undo")
+  expect listed(second)[1] == "2 G3, radius 2 not turned" and lineup(second) == "M6 G3 |"
+}

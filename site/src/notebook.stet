@@ -3,10 +3,13 @@ import json { Json }
 import storage
 import ./house
 import ./making/maker { Recipe }
-import ./rules/attempts { most_cuts }
+import ./rules/attempts { Attempt, most_cuts }
 import ./rules/turntable { Turn }
 
-data Entry { turns: List<Turn> = [], was_solved: Bool = false } where turns.size <= most_cuts
+// `turned_back` counts the turns past the marker, so an entry without it has the marker at the end.
+data Entry { turns: List<Turn> = [], was_solved: Bool = false, turned_back: Int = 0 }
+  where 0 <= turned_back <= turns.size <= most_cuts
+
 Entry is Json
 
 data Notebook { entries: Map<Text, Entry> = Map() }
@@ -34,8 +37,9 @@ fn salvage(text: Str) -> Notebook? {
 
 fn key_of(recipe: Recipe) -> Text { "{recipe.turn_count}-{recipe.seed}" }
 
-pub fn turns_in(recipe: Recipe) -> List<Turn> {
-  @saved.value.entries.get(key_of(recipe))?.turns else []
+pub fn attempt_in(recipe: Recipe) -> Attempt {
+  entry = @saved.value.entries.get(key_of(recipe)) else return Attempt {}
+  Attempt.of(entry.turns, turned_back: entry.turned_back)
 }
 
 pub fn was_solved(recipe: Recipe) -> Bool {
@@ -47,9 +51,13 @@ pub fn first_unsolved() -> Recipe? {
 }
 
 // A room that has been solved stays marked, even if the player starts it over.
-pub fn write(recipe: Recipe, turns: [Turn], is_solved: Bool) {
+pub fn write(recipe: Recipe, attempt: Attempt, is_solved: Bool) {
   @saved.change(it => {
     edit entry = it.entries.get_or_insert(key_of(recipe), Entry {})
-    entry = Entry { turns, was_solved: entry.was_solved or is_solved }
+    entry = Entry {
+      turns: attempt.turns(),
+      was_solved: entry.was_solved or is_solved,
+      turned_back: attempt.turned_back,
+    }
   })
 }

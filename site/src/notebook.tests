@@ -1,6 +1,6 @@
 import random
 import test_tabs { BrowserTab, css, open_blank_tab, open_tab }
-import ./helpers { likeness, listed, make_turn }
+import ./helpers { drag, likeness, lineup, listed, make_turn, night_plan, your_room }
 import ./rules/samples { turn_at }
 
 with test_tabs
@@ -63,6 +63,30 @@ test "a sound notebook opens as it was, and two tabs keep in step with it" {
   }
 }
 
+test "a game that was saved before there was a marker opens with it at the end" {
+  turns = `[{"circle":{"column":9,"row":3,"radius":3},"steps":10}]`
+  tab = open_with(`{"entries":{"2-5":{"turns":` + turns + `,"was_solved":false}}}`)
+  tab.click("III, The Library")
+  expect listed(tab) == ["1 I3, radius 3 60° counterclockwise"]
+  expect lineup(tab) == "I3 |" and likeness(tab) == "84% alike"
+  drag(tab, night_plan(), (5.0, 3.0), (8.0, 3.0))
+  drag(tab, your_room(), (5.0, 0.0), (7.6, 4.5))
+  expect listed(tab)[1] == "2 E3, radius 3 120° clockwise"
+  expect lineup(tab) == "I3 E3 |" and likeness(tab) == "90% alike"
+}
+
+test "a solved room has its marker at the end, wherever the notebook says that it is" {
+  notebook = notebook_of([first_room.replace(`"was_solved"`, `"turned_back":1,"was_solved"`)])
+  tab = open_with(notebook)
+  tab.click("I, The Front Parlor, solved")
+  expect lineup(tab) == "G3 |"
+  tab.reload()
+  expect lineup(tab) == "G3 |"
+  tab.click("Start over")
+  tab.store(:local, "notebook", notebook)
+  expect lineup(tab) == "G3 |"
+}
+
 // Each is JSON, and none is an entry. Most have one part of a sound entry replaced.
 fn damaged_entries() -> List<Text> {
   sound = solved_entry([fitting])
@@ -82,6 +106,8 @@ fn damaged_entries() -> List<Text> {
     "null",
     sound.replace(`,"steps":3`, ""),
     sound.replace(`"steps":3`, `"steps":3,"steps":4`),
+    sound.replace(`"was_solved"`, `"turned_back":2,"was_solved"`),
+    sound.replace(`"was_solved"`, `"turned_back":-1,"was_solved"`),
     solved_entry([fitting, outside]),
     solved_entry(List.filled(most_cuts + 1, Text(fitting))),
     // This one is followed by two more, which share a name.
