@@ -1,6 +1,7 @@
 import test_tabs { BrowserTab, css, wait }
 import ./helpers {
-  advice, click_times, color_at, drag, likeness, make_turn, night_plan, open_still, your_room,
+  advice, click_times, color_at, drag, likeness, make_turn, night_plan, open_still, press_all,
+  your_room,
 }
 import ./rules/attempts { most_cuts }
 import ./rules/colors { Color }
@@ -32,6 +33,43 @@ test "the butler's hints, one at a time, solve a room" {
   tab.drag(css(".turn", showing: "E3"), css(".turn", showing: "I3"))
   wait(1s)
   expect likeness(tab) == "100% alike" and tab.is_disabled("Ring for a hint")
+}
+
+test "working backward, ten hints solve room IX, and none is about order" {
+  set_time_limit(2m)
+  tab = open_still("/?turns=5&seed=2")
+  tab.click("Work backward")
+  for (turn, angle, score) in [
+    (turn_at(3, 8, 3, 6), "half a turn", 44),
+    (turn_at(11, 4, 4, 4), "120° clockwise", 64),
+    (turn_at(7, 6, 3, 3), "90° clockwise", 73),
+    (turn_at(3, 3, 3, 2), "60° clockwise", 84),
+    (turn_at(7, 3, 3, 8), "120° counterclockwise", 100),
+  ] {
+    circle = "{turn.circle.peg_name()}, radius {turn.circle.radius}"
+    (x, y) = (F64(turn.circle.column), F64(turn.circle.row))
+    expect_hint(tab, "I have chalked a circle for you, at {circle}.")
+    drag(tab, your_room(), (x, y), (x + F64(turn.circle.radius), y))
+    expect_hint(tab, "The circle at {circle}, should be turned back {angle}.")
+    click_times(tab, "Turn clockwise", turn.steps)
+    expect likeness(tab) == "{score}% alike"
+  }
+}
+
+test "a hint of an angle goes by the side that its card is on, and not by the switch" {
+  tab = open_still("/?turns=2&seed=5")
+  forward = "The butler coughs. “The circle at I3, radius 3, should go 60° counterclockwise.”"
+  back = "The butler coughs. “The circle at I3, radius 3, should be turned back 60° clockwise.”"
+  press_all(tab, "n right up up up h b")
+  expect advice(tab) == forward
+  press_all(tab, ", b escape")
+  expect advice(tab) == back
+
+  // Now there's one on either side, and the hint is for whichever is chosen.
+  press_all(tab, "n right up up up")
+  expect advice(tab) == forward
+  tab.press("c")
+  expect advice(tab) == back
 }
 
 test "the chalk stays when the circle that's to be moved onto it fills the floor" {

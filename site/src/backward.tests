@@ -1,8 +1,8 @@
 // Working backward from the plan for after dark.
 import test_tabs { css, wait }
 import ./helpers {
-  click_times, drag, likeness, lineup, listed, make_turn, night_plan, open_still, press_all, survey,
-  survey_at_rest, turn_back, your_room,
+  advice, click_times, drag, likeness, lineup, listed, make_turn, night_plan, open_still, press_all,
+  survey, survey_at_rest, turn_back, your_room,
 }
 import ./rules/samples { turn_at }
 
@@ -93,4 +93,26 @@ test "a card that's past the marker is moved by its number, on the plan for afte
   press_all(tab, "b n e")
   drag(tab, night_plan(), (8.0, 6.0), (5.0, 7.0))
   expect listed(tab) == ["1 E7, radius 3 turned back 30° clockwise"]
+}
+
+test "the advice names the plan that has the handle" {
+  tab = open_still()
+  press_all(tab, "b n")
+  expect advice(tab)
+    == "Now turn it back, by dragging the brass handle round on the plan for after dark."
+  tab.press(".")
+  expect advice(tab) == "Now turn it, by dragging the brass handle round on the plan for visitors."
+  tab.press("e")
+  expect advice(tab).starts_with("On the plan for visitors, its handle turns it")
+  press_all(tab, "n e")
+  expect advice(tab).starts_with("On the plan for after dark, its handle turns it")
+  tab.press("c")
+  expect advice(tab).starts_with("On the plan for visitors, its handle turns it")
+}
+
+test "the help explains working backward, and lists its keys" {
+  tab = open_still()
+  tab.click("How to play")
+  expect tab.has_text(css(".help ol"), "Work backward. Switch this on")
+  for command in [switch, "Earlier", "Later"] { expect tab.has_text(css(".help dl"), command) }
 }

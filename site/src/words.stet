@@ -1,5 +1,5 @@
 // How the page words turns and hints.
-import ./rules/attempts { Nudge, Shift, Side, shorter_way }
+import ./rules/attempts { Attempt, Nudge, Shift, Side, shorter_way }
 import ./rules/geometry { Steps, half_turn }
 import ./rules/hints { Hint }
 import ./rules/turntable { Circle, Turn }
@@ -18,6 +18,11 @@ pub fn turning(turn: Turn, side: Side) -> Text {
   if side == :owners and turn.steps != 0 { "turned back {said}" } else { said }
 }
 
+pub table plan(side: Side) -> Str {
+  :yours  => "the plan for visitors"
+  :owners => "the plan for after dark"
+}
+
 pub table shift(it: Shift) -> Str {
   :earlier => "Earlier"
   :later   => "Later"
@@ -34,9 +39,11 @@ pub table nudge(it: Nudge) -> Str {
   :right            => "Move right"
 }
 
-pub fn hint(it: Hint) -> Text {
+pub fn hint(it: Hint, attempt: Attempt) -> Text {
   match it {
     :cut(wanted) => "I have chalked a circle for you, at {circle(wanted)}."
+    :turn(wanted) if attempt.side_with(wanted.circle) == :owners =>
+      "The circle at {circle(wanted.circle)}, should be {turning(wanted, :owners)}."
     :turn(wanted) => "The circle at {circle(wanted.circle)}, should go {angle(wanted.steps)}."
     :remove(place) => "The owner has no need of your number {place + 1}."
     :reorder(from, to) => "Your number {from + 1} ought to be number {to + 1}."

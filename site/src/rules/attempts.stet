@@ -48,6 +48,12 @@ pub fn Attempt.side_of(self, cut: Cut) -> Side {
   if @cuts_on(:owners).any(other => other.id == cut.id) { :owners } else { :yours }
 }
 
+// The side of the cut that has this circle. Of several, it's the chosen one's, or else the first's.
+pub fn Attempt.side_with(self, circle: Circle) -> Side? {
+  alike = @cuts.filter(cut => cut.turn.circle == circle)
+  @side_of(alike.first_where(cut => cut.id == @chosen) else try alike.first())
+}
+
 pub fn Attempt.is_full(self) -> Bool { @cuts.size == most_cuts }
 
 pub fn Attempt.chosen_cut(self) -> Cut? { @cuts.first_where(cut => cut.id == @chosen) }

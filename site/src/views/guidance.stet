@@ -24,29 +24,30 @@ pub view Guidance() {
 
 fn advice() -> Text {
   if game.is_solved { return congratulations() }
-  if aids.hint is some(hint) { return "The butler coughs. “{words.hint(hint)}”" }
+  if aids.hint is some(hint) { return "The butler coughs. “{words.hint(hint, game.attempt)}”" }
   if game.attempt.cuts.is_empty() {
     return "Press a peg and drag outward to cut a circle. You can trace one on either plan."
   }
 
   chosen = game.attempt.chosen_cut()
-  if chosen?.turn.steps == 0 {
-    return "Now turn it, by dragging the brass handle round on the plan for visitors."
+  if chosen is some(cut) and cut.turn.steps == 0 {
+    side = game.attempt.side_of(cut)
+    turn_it = if side == :yours { "turn it" } else { "turn it back" }
+    return "Now {turn_it}, by dragging the brass handle round on {words.plan(side)}."
   }
 
   if game.attempt.is_full() {
     return "The floor can take only {most_cuts} turntables. Remove one to cut another."
   }
 
-  if chosen is none {
-    return "Choose a turntable to change it, or drag from a peg to cut another."
-  }
+  cut = chosen else return "Choose a turntable to change it, or drag from a peg to cut another."
 
-  if game.attempt.cuts.size > 1 {
+  // With a card past the marker, the handle could be on either plan, so it matters more to say which.
+  if game.attempt.cuts.size > 1 and game.attempt.turned_back == 0 {
     return "Where circles overlap, their order matters. Drag the cards below to change it."
   }
 
-  "Drag the handle to turn it, or its number to move it. Drag from another peg to cut again."
+  "On {words.plan(game.attempt.side_of(cut))}, its handle turns it and its number moves it. Or cut another."
 }
 
 fn congratulations() -> Text {

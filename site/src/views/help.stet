@@ -28,6 +28,10 @@ pub view Help() {
             "Turntables turn one after another. Drag their cards to change which goes first. With the keys, Tab to a card's dots, and press Space, the arrows and Space again."
           </li>
           <li>
+            <b>"Work backward. "</b>
+            "Switch this on, and a new circle goes past the marker in your list. Turn it back on the plan for after dark, to uncover the circles before it. The cards before the marker are made on the plan for visitors, so you can work from both ends and meet in the middle. Earlier and Later move the marker, which changes only what you see."
+          </li>
+          <li>
             <b>"Pull. "</b>"When the plans match, the candlestick swivels the room back and forth."
           </li>
         </ol>
