@@ -1,10 +1,13 @@
 import test_tabs { BrowserTab, css, wait }
 import ./helpers {
-  advice, click_times, color_at, drag, likeness, make_turn, night_plan, open_still, press_all,
-  your_room,
+  advice, click_times, color_at, drag, is_unmarked, likeness, make_turn, night_plan, open_still,
+  press_all, put_tools_down, your_room,
 }
-import ./rules/attempts { most_cuts }
+import ./house
+import ./making/maker
+import ./rules/attempts { Attempt, most_cuts }
 import ./rules/colors { Color }
+import ./rules/plans { cell_count, middle_of }
 import ./rules/samples { turn_at }
 
 with test_tabs
@@ -115,4 +118,41 @@ test "the differences are tinted inside the owner's circle, and not outside it" 
   expect color_at(tab, your_room(), 10.5, 5.5) == outside
   tab.click("Show differences")
   expect color_at(tab, your_room(), 8.1, 3.85) == inside
+}
+
+test "the differences between the plans on show lie in the circle that's still to be found" {
+  third = maker.make(house.chambers[2].recipe).puzzle
+  cells = third.differences_on_show(Attempt.of([turn_at(9, 3, 3, 10)], turned_back: 1))
+  expect cells.size == 990 and cells.all(cell => third.answer[0].circle.has(middle_of(cell)))
+
+  fifth = maker.make(house.chambers[4].recipe).puzzle
+  ends = [turn_at(13, 6, 3, 4), turn_at(7, 3, 2, 8)]
+  found = List.filled_by(3, past => fifth.differences_on_show(Attempt.of(ends, turned_back: past)))
+  expect found.map(it => it.size) == [996, 997, 994]
+  expect found[1].all(cell => turn_at(10, 3, 3, 0).circle.has(middle_of(cell)))
+}
+
+test "the cells that are tinted are those where the plans on show differ" {
+  set_time_limit(3m)
+  tab = open_still("/?turns=3&seed=6")
+  ends = [turn_at(13, 6, 3, 4), turn_at(7, 3, 2, 8)]
+  for turn in ends { make_turn(tab, turn) }
+  tab.click("Earlier")
+  put_tools_down(tab)
+
+  spot_of = List.filled_by(cell_count, it => (middle_of(it).x() / 12.0, middle_of(it).y() / 12.0))
+  cells = List
+    .filled_by(cell_count / 5, it => it * 5)
+    .filter(cell => is_unmarked(spot_of[cell].0, spot_of[cell].1, ends[..1]))
+  plain = cells.map(cell => color_at(tab, your_room(), spot_of[cell].0, spot_of[cell].1))
+  tab.press("d")
+
+  day = maker.make(house.chambers[4].recipe).puzzle.day
+  (yours, owners) = (day.after(ends[..1]), day.after([ends[0], turn_at(10, 3, 3, 3)]))
+  for at, cell in cells {
+    is_tinted = color_at(tab, your_room(), spot_of[cell].0, spot_of[cell].1) != plain[at]
+    expect is_tinted == (yours.cells[cell] != owners.cells[cell])
+  }
+
+  expect cells.size > 1000
 }

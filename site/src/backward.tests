@@ -116,3 +116,13 @@ test "the help explains working backward, and lists its keys" {
   expect tab.has_text(css(".help ol"), "Work backward. Switch this on")
   for command in [switch, "Earlier", "Later"] { expect tab.has_text(css(".help dl"), command) }
 }
+
+test "two cards that cancel out leave the owner's plan exactly as it was drawn" {
+  tab = open_still("/?turns=2&seed=5")
+  press_all(tab, "b n n")
+  as_drawn = survey_at_rest(tab, night_plan())
+  press_all(tab, "c q")
+  expect survey_at_rest(tab, night_plan()) != as_drawn
+  press_all(tab, "c c e")
+  expect survey_at_rest(tab, night_plan()) == as_drawn
+}

@@ -68,11 +68,15 @@ pub fn survey(tab: BrowserTab, plan: Str) -> List<Color> {
   })
 }
 
-// The same, with no turntable chosen and nothing under the pointer.
-pub fn survey_at_rest(tab: BrowserTab, plan: Str) -> List<Color> {
+// Leaves no turntable chosen or moving, and nothing under the pointer.
+pub fn put_tools_down(tab: BrowserTab) {
   tab.press("escape")
   tab.hover("Undo")
   wait(1s)
+}
+
+pub fn survey_at_rest(tab: BrowserTab, plan: Str) -> List<Color> {
+  put_tools_down(tab)
   survey(tab, plan)
 }
 

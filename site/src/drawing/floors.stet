@@ -4,6 +4,7 @@ import ../art/shapes { radians }
 import ../making/maker { Recipe, Room }
 import ../making/parlor
 import ../rules/attempts { Side }
+import ../rules/geometry { steps_around }
 import ../rules/turntable { Circle, Turn, columns, foot, reversed, rows }
 import ./brush { Pen, draw_layer, trace_circle }
 
@@ -16,6 +17,28 @@ pub data Swing { circle: Circle, steps: F64 }
 
 pub fn swings(turns: [Turn]) -> List<Swing> {
   turns.map(turn => Swing { circle: turn.circle, steps: F64(turn.steps) })
+}
+
+// Adds up the turns of a circle that no other disturbs in between, and leaves out those that come
+// to nothing. So a circle that has been turned back leaves no blur or seam to mislead the player.
+fn summed(turns: [Swing]) -> List<Swing> {
+  var sums = List<Swing>()
+  for swing in turns {
+    var place = sums.size, steps = swing.steps
+    if sums.find_last_where(it => share_floor(it.circle, swing.circle)) is some(last)
+        and sums[last].circle == swing.circle {
+      place = last
+      steps += sums.remove(last).steps
+    }
+
+    if steps.floor_mod(F64(steps_around)) != 0.0 { sums.insert(place, Swing { ..swing, steps }) }
+  }
+
+  sums
+}
+
+fn share_floor(a: Circle, b: Circle) -> Bool {
+  (a.column - b.column).pow(2) + (a.row - b.row).pow(2) < (a.radius + b.radius).pow(2)
 }
 
 // Canvases that aren't on the page. They're large, so one easel serves for every room.
@@ -78,9 +101,7 @@ pub fn Easel.picture(edit self, room: Room, side: Side, turns: [Swing]) -> HTMLC
 
 fn Easel.paint_turned(self, sheet: Pen, turns: [Swing]) {
   sheet.draw_image(@day.canvas, 0, 0)
-  for swing in turns {
-    if swing.steps != 0.0 { @turn(sheet, swing) }
-  }
+  for swing in summed(turns) { @turn(sheet, swing) }
 }
 
 fn Easel.turn(self, sheet: Pen, swing: Swing) {

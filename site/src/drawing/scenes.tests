@@ -3,7 +3,10 @@
 import test_tabs { BrowserTab, TestColor, wait }
 import ../art/layers { Layer }
 import ../art/shapes { Thing, around, radians }
-import ../helpers { is_unmarked, make_turn, night_plan, open_still, pixels, your_room }
+import ../helpers {
+  is_unmarked, make_turn, night_plan, open_still, pixels, press_all, put_tools_down, turn_back,
+  your_room,
+}
 import ../house
 import ../making/maker { Recipe }
 import ../making/parlor
@@ -90,19 +93,20 @@ fn is_between(pixel: TestColor, low: [F64], high: [F64]) -> Bool {
 }
 
 // Follows the middle of each cell of the first plan through the turns, and looks for its color
-// there. The layers only say where an outline or a thing's shadow may be.
-fn expect_to_show(tab: BrowserTab, room: Room, turns: [Turn], hour: Hour) {
+// there. The layers only say where an outline or a thing's shadow may be. `past` has the cards past
+// the marker, which are marked on the plan for after dark, and put its machines out.
+fn expect_to_show(tab: BrowserTab, room: Room, turns: [Turn], hour: Hour, past: [Turn] = []) {
   canvas = if hour == :day { your_room() } else { night_plan() }
   (left, top) = pixels(tab, canvas, 0, 0)
   scale = pixels(tab, canvas, 1, 0).0 - left
-  machines = if hour == :day { [] } else { room.workshop.machines() }
+  machines = if hour == :day or not past.is_empty() { [] } else { room.workshop.machines() }
   lamps = machines.flat_map(lamps_of)
   var in_parlor = 0, in_passage = 0, wrong = List<Text>()
   for cell in 0..cell_count {
     middle = middle_of(cell)
     at = carry(turns, middle)
     (x, y) = (at.x() / 12.0, at.y() / 12.0)
-    if not is_unmarked(x, y, if hour == :day { turns } else { [] }) { continue }
+    if not is_unmarked(x, y, if hour == :day { turns } else { past }) { continue }
 
     (across, down) = (left + x * scale, top + y * scale)
     (color, added) = (lit(room.puzzle.day.cells[cell], at, hour, machines), glow(at, lamps))
@@ -149,10 +153,40 @@ test "what the player turns into the passage, or out of it, shows as the rules j
   (tab, room) = open_room(house.chambers[5].recipe)
   turns = [turn_at(3, 7, 3, 5), turn_at(11, 5, 4, 2), turn_at(7, 3, 3, 9)]
   for turn in turns { make_turn(tab, turn) }
-  tab.press("escape")
-  tab.hover("Undo")
-  wait(1s)
+  put_tools_down(tab)
   expect_to_show(tab, room, turns, :day)
+}
+
+test "turning back the owner's last turn shows the room that the first one makes, unlit" {
+  set_time_limit(2m)
+  (tab, room) = open_room(house.chambers[2].recipe)
+  tab.press("b")
+  turn_back(tab, turn_at(9, 3, 3, 2))
+  put_tools_down(tab)
+  expect_to_show(tab, room, [turn_at(5, 3, 3, 4)], :night, past: [turn_at(9, 3, 3, 2)])
+}
+
+// A stray turn before the marker keeps the room unsolved.
+test "turning back all five of the owner's turns shows the first plan" {
+  set_time_limit(2m)
+  (tab, room) = open_room(house.chambers[8].recipe)
+  make_turn(tab, turn_at(14, 9, 1, 3))
+  tab.press("b")
+  for turn in reverse room.puzzle.answer { turn_back(tab, turn.reversed()) }
+  put_tools_down(tab)
+  expect_to_show(tab, room, [], :night, past: room.puzzle.answer)
+}
+
+test "with turns that aren't the owner's, both plans show what the rules have on their side" {
+  set_time_limit(3m)
+  (tab, room) = open_room(house.chambers[5].recipe)
+  turns = [turn_at(3, 7, 3, 5), turn_at(11, 5, 4, 2), turn_at(7, 3, 3, 9)]
+  for turn in turns { make_turn(tab, turn) }
+  press_all(tab, ", ,")
+  put_tools_down(tab)
+  expect_to_show(tab, room, turns[..1], :day)
+  back = room.puzzle.answer + [turn_at(7, 3, 3, 3), turn_at(11, 5, 4, 10)]
+  expect_to_show(tab, room, back, :night, past: turns[1..])
 }
 
 // How tall the ink is, in the page's pixels, in the half foot of the frame round this spot.
