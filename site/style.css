@@ -97,13 +97,17 @@ h3 {
 
 .plans {
   display: grid;
-  grid-template-columns: 1fr 1fr;
+  /* In a low window, the plans leave room for their captions and the marker's controls. */
+  grid-template-columns: repeat(2, minmax(0, calc((100svh - 5.5rem) * 1.4)));
+  align-items: end;
+  justify-content: center;
   gap: 0.5rem 1.25rem;
 
   figure { min-width: 0; margin: 0; container-type: inline-size }
 
   figcaption {
-    display: flex;
+    display: grid;
+    grid-template-columns: auto 1fr auto;
     align-items: baseline;
     gap: 0 0.75rem;
     margin: 0 0 0.25rem;
@@ -111,7 +115,21 @@ h3 {
     font-size: 0.9rem;
   }
 
-  .likeness, .par { margin-left: auto }
+  /* A caption's height mustn't depend on its numbers, or the controls below would move. */
+  .tally { min-width: 8.5em; white-space: nowrap }
+  .likeness { min-width: 5em; white-space: nowrap }
+  .likeness, .par { text-align: end }
+
+  @container (width < 28rem) {
+    figcaption { grid-template-columns: auto auto; line-height: 1.2 }
+    .tally { grid-area: 2 / span 2 }
+  }
+
+  @container (width < 17.5rem) {
+    figcaption { grid-template-columns: auto; font-size: 0.7rem; line-height: 1.1 }
+    .tally { grid-area: 3 / 1 }
+    .likeness, .par { text-align: start }
+  }
 
   canvas {
     display: block;
@@ -130,12 +148,22 @@ h3 {
   }
 }
 
-.marker-controls { display: flex; align-items: center; justify-content: center; gap: 0.5rem; margin-top: 0.5rem }
+.marker-controls {
+  display: flex;
+  flex-wrap: wrap;
+  align-items: center;
+  justify-content: center;
+  gap: 0.5rem;
+  margin-top: 0.5rem;
+
+  label { display: flex; align-items: center; align-self: stretch; gap: 0.4rem; margin-left: 0.75rem; font-size: 0.9rem }
+  input { margin: 0 }
+}
 
 .guidance {
   display: grid;
   align-content: center;
-  padding-block: 0.55rem;
+  padding-block: 0.35rem 0.45rem;
   font-size: 1.05rem;
   text-align: center;
 
@@ -209,8 +237,8 @@ button.turn {
   display: grid;
   grid-template-columns: auto 1fr;
   align-items: center;
-  gap: 0 0.5rem;
-  padding: 0.35rem 0.7rem 0.35rem 0.2rem;
+  gap: 0 0.35rem;
+  padding: 0.35rem 0.4rem 0.35rem 0;
   background: none;
   line-height: 1.25;
   text-align: start;
@@ -225,7 +253,22 @@ button.turn {
     text-align: center;
   }
 
-  small { color: var(--faded); font-size: 0.8rem }
+  small { color: var(--faded); font-size: 0.75rem; line-height: 0.875rem }
+  &.back small { min-height: 2lh }
+}
+
+/* Every card is as wide as the longest angle, so that neither turning one nor moving the marker starts
+   a new row and pushes the controls down. */
+@media (width > 44rem) {
+  button.turn small { width: min-content }
+
+  button.turn small::after {
+    content: "150° counterclockwise";
+    display: block;
+    height: 0;
+    visibility: hidden;
+    white-space: nowrap;
+  }
 }
 
 .controls {
@@ -266,19 +309,31 @@ dialog.help {
   .room-heading p, .guidance { font-size: 0.95rem }
   .below { grid-template-columns: 1fr; gap: 0.5rem }
   .bench { padding-inline: 0.5rem }
-  .turns li { flex: 0 0 calc(50% - 0.25rem) }
-  button.turn { column-gap: 0.3rem; padding-inline: 0 0.2rem; font-size: 0.9rem }
+  .turns li { flex: 0 0 calc(50% - 0.25rem); min-width: 0 }
+  button.turn { flex: 1; min-width: 0; column-gap: 0.3rem; padding-inline: 0 0.2rem; font-size: 0.9rem }
   button.turn b { width: 1.2rem; line-height: 1.2rem }
   button.turn small { font-size: 0.7rem }
+  .marker { font-size: 0.9rem; writing-mode: horizontal-tb }
+  .marker-controls { gap: 0.4rem }
+  .marker-controls button { gap: 0.1rem; min-height: 2rem; padding-inline: 0.5rem }
+  .marker-controls label { margin-left: 0.1rem }
 
   /* The candlestick takes the ledger's place, so that it doesn't push the controls down. */
   .below.solved { grid-template-rows: var(--ledger-height, 7.5rem) auto }
   .below.solved .ledger { order: 1; min-height: 0 }
 }
 
-/* One plan goes above the other, and the window's height limits their width so that both fit. */
+/* The angle needs the whole card's width here. */
+@media (max-width: 24rem) {
+  button.turn { margin-left: -0.3rem; padding-right: 0 }
+  button.turn b { grid-row: auto }
+  button.turn small { grid-column: span 2 }
+}
+
+/* One plan goes above the other, and the window's height limits their width so that both fit,
+   along with the marker's controls. */
 @media (max-width: 44rem) and (orientation: portrait) {
-  .plans { grid-template-columns: min(100%, (100svh - 4rem) * 0.7); justify-content: center }
+  .plans { grid-template-columns: min(100%, (100svh - 7.5rem) * 0.7) }
 
   /* The plan that's being worked on goes next to its controls. */
   .plans figure:first-child { order: 1 }

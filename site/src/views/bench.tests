@@ -1,10 +1,12 @@
 import json
 import random
 import test_tabs { BrowserTab, css, open_blank_tab, wait }
-import ../helpers { drag, likeness, listed, night_plan, open_still }
+import ../helpers {
+  drag, likeness, lineup, listed, night_plan, open_still, press_all, turn_back, your_room,
+}
 import ../house
 import ../making/maker { Recipe }
-import ../rules/attempts { most_cuts, nudged }
+import ../rules/attempts { Side, most_cuts, nudged }
 import ../rules/samples { turn_at }
 import ../rules/turntable { Turn }
 
@@ -101,24 +103,28 @@ test "a late click too many doesn't commission another room" {
 }
 
 // Each button that can solve a room, with turns that are one press of it short of these.
-fn last_presses(solution: [Turn]) -> List<(Text, List<Turn>)> {
-  (earlier, last) = (solution[..solution.size - 1], solution[solution.size - 1])
+fn last_presses(solution: [Turn], side: Side = :yours) -> List<(Text, List<Turn>)> {
+  (earlier, last) = (solution[..solution.size - 1], side.facing(solution[solution.size - 1]))
   near = Nudge.all.filter_map(nudge => nudged(last, nudge))
   presses = Nudge.all.filter_map(nudge => {
     short = try near.first_where(turn => nudged(turn, nudge) == last)
-    some((Text(words.nudge(nudge)), earlier + [short]))
+    some((Text(words.nudge(nudge)), earlier + [side.facing(short)]))
   })
 
   presses + [(Text("Remove"), solution + [turn_at(8, 6, 3, 7)])]
 }
 
 // Leaves these turns in one room, with the last of them chosen, and marks the whole house solved.
-fn store_turns(tab: BrowserTab, recipe: Recipe, turns: [Turn]) {
+fn store_turns(tab: BrowserTab, recipe: Recipe, turns: [Turn], turned_back: Int = 0) {
   entries = Map.of(
     house.chambers,
     it => (
       "{it.recipe.turn_count}-{it.recipe.seed}",
-      json.fill_raw(`{"turns":?,"was_solved":true}`, if it.recipe == recipe { turns } else { [] }),
+      json.fill_raw(
+        `{"turns":?,"turned_back":?,"was_solved":true}`,
+        if it.recipe == recipe { turns } else { [] },
+        if it.recipe == recipe { turned_back } else { 0 },
+      ),
     ),
   )
 
@@ -159,7 +165,8 @@ const windows = [
   (704, 1400), (705, 500), (768, 1024), (896, 414), (1024, 600), (1280, 800), (1920, 1080),
 ]
 
-// There, "100% alike" takes a second line and pushes the plan down. A browser would follow it.
+// There, "100% alike" once took a second line and pushed the plan down, and the browser followed
+// it.
 test "solving a room doesn't scroll a very small window" {
   tab = open_with(:finger, "/")
   tab.resize(387, 320)
@@ -189,6 +196,83 @@ test "whichever button solves a room, in whatever window, nothing that works tak
       if rng.chance(0.3) { tab.press("h") }
       scroll_to(tab, button, if rng.chance(0.5) { height } else { 0 })
       expect_more_presses_to_do_nothing(tab, pointer, button)
+    }
+  }
+}
+
+test "three clicks or taps too many leave a room that was solved backward as it is" {
+  set_time_limit(2m)
+  (pointer, width, height) =
+    each((Pointer.mouse, 1280, 800), (Pointer.finger, 390, 844), (Pointer.finger, 320, 568))
+  tab = open_with(pointer, "/?turns=2&seed=5")
+  tab.resize(width, height)
+  tab.click("Work backward")
+  turn_back(tab, turn_at(9, 3, 3, 2))
+  cut(tab, 5, 3, 3)
+  spot = spot_on(tab, "Turn counterclockwise", 0.5, 0.25)
+  for _ in 0..4 { press_at(tab, pointer, spot) }
+  expect likeness(tab) == "100% alike"
+  solved = tab.screen()
+  for _ in 0..3 { press_at(tab, pointer, spot) }
+  expect tab.address() == "/?turns=2&seed=5" and tab.screen() == solved
+}
+
+// Solving sends the marker to the end, which changes the cards and the captions too.
+test "nothing that works takes the place of a button that solves a room with cards turned back" {
+  set_time_limit(5m)
+  (place, pointer) = each((2, Pointer.finger), (8, Pointer.mouse))
+  recipe = house.chambers[place].recipe
+  answer = maker.make(recipe).puzzle.answer
+  tab = open_with(pointer, "/{house.address_of(recipe)}")
+  var rng = random.new(place)
+  for (width, height) in windows {
+    tab.resize(width, height)
+    spare = List.filled(rng.below(most_cuts - answer.size), turn_at(8, 6, 3, 0))
+    presses = last_presses(spare + answer, side: :owners)
+    (button, turns) = presses[rng.below(presses.size)]
+    store_turns(tab, recipe, turns, turned_back: rng.between(1, turns.size))
+    scroll_to(tab, button, if rng.chance(0.5) { height } else { 0 })
+    expect_more_presses_to_do_nothing(tab, pointer, button)
+  }
+}
+
+test "in any window, the marker's controls work by touch, with both plans in view" {
+  set_time_limit(3m)
+  tab = open_with(:finger, "/?turns=5&seed=2")
+  press_all(tab, "n q q q q n e n")
+  for (width, height) in windows[..] + [(320, 375), (375, 553), (1920, 320)] {
+    tab.resize(width, height)
+    scroll_to(tab, "Earlier", height)
+    for (control, after, is_on) in [
+      ("Earlier", "H6 H6 | H6", false),
+      ("Work backward", "H6 H6 | H6", true),
+      ("Later", "H6 H6 H6 |", true),
+      ("Later", "H6 H6 H6 |", true),
+      ("Work backward", "H6 H6 H6 |", false),
+    ] {
+      box = tab.bounding_box(control)
+      press_at(tab, :finger, (box.x + box.width / 2.0, box.y + box.height / 2.0))
+      expect lineup(tab) == after and tab.is_checked("Work backward") == is_on
+      for shown in [box, tab.bounding_box(your_room()), tab.bounding_box(night_plan())] {
+        expect 0.0 <= shown.y and shown.y + shown.height <= F64(height)
+      }
+    }
+  }
+}
+
+test "a card's words fit in it, and turning it back doesn't move the buttons" {
+  set_time_limit(3m)
+  tab = open_with(:mouse, "/?turns=5&seed=2")
+  press_all(tab, "n n b n n e n")
+  for (width, height) in windows {
+    tab.resize(width, height)
+    wait(1s)
+    tall = tab.bounding_box(css(".ledger")).height
+    for keys in ["e", "q q", "q q q", "q q", "e e e e e e"] {
+      press_all(tab, keys)
+      expect tab.bounding_box(css(".ledger")).height == tall
+      expect not tab.overflows_horizontally(css(".turns li:has([aria-pressed=true])"))
+      expect not tab.overflows_horizontally(css("html"))
     }
   }
 }
