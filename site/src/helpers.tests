@@ -94,8 +94,8 @@ pub fn make_turn(tab: BrowserTab, turn: Turn) {
   drag(tab, your_room(), (x, y - radius), (x + radius * angle.sin(), y - radius * angle.cos()))
 }
 
-// With "Work backward" on, traces a circle on the owner's plan, and turns it back there by the turn's
-// angle.
+// With "Work backward" on, traces a circle on the owner's plan, and turns it back there by the
+// turn's angle.
 pub fn turn_back(tab: BrowserTab, turn: Turn) {
   (x, y, radius) = (F64(turn.circle.column), F64(turn.circle.row), F64(turn.circle.radius))
   angle = F64(turn.steps * 30).to_radians()

@@ -129,6 +129,8 @@ pub fn Attempt.rows(self) -> List<Row> {
 
 // Takes this attempt's rows, in another order.
 pub fn Attempt.arrange(edit self, order: [Row]) {
+  claim @cuts == order.filter_map(row => row.cut()) and order[@marker()] == :marker
+
   marker = order.find(:marker) else panic("the marker has gone")
   cuts = order.filter_map(row => row.cut())
   self = Attempt { cuts, chosen: @chosen, turned_back: cuts.size - marker }
@@ -159,6 +161,12 @@ pub fn nudged(turn: Turn, nudge: Nudge) -> Turn? {
 
 // The chosen turn, once it's nudged on the plan that shows it.
 pub fn Attempt.chosen_nudged(self, nudge: Nudge) -> Turn? {
+  // Past the marker, turning the floor clockwise takes a step off the turn as it's made.
+  claim if result is some(turn) and @chosen_cut() is some(was) {
+    way = if @side_of(was) == :yours { 1 } else { -1 }
+    turn.steps == (was.turn.steps + way * nudge.steps).floor_mod(12)
+  }
+
   cut = try @chosen_cut()
   side = @side_of(cut)
   side.facing(try nudged(side.facing(cut.turn), nudge))

@@ -100,6 +100,33 @@ pub fn Puzzle.on_show(self, attempt: Attempt, side: Side) -> Plan {
   }
 }
 
+// If the cards past the marker are the owner's last turns, the plan for after dark is the room that
+// the owner's earlier turns make, whatever cards come before the marker.
+pub proof fn turning_back_is_exact(puzzle: Puzzle, attempt: Attempt, kept: Int) {
+  require 0 <= kept <= puzzle.answer.size
+  require attempt.turns()[attempt.marker()..] == puzzle.answer[kept..]
+  claim puzzle.on_show(attempt, :owners) == puzzle.day.after(puzzle.answer[..kept])
+  claim if kept == 0 { puzzle.on_show(attempt, :owners) == puzzle.day }
+
+  back = reversed(attempt.turns()[attempt.marker()..])
+  plans.reversing_unwinds(puzzle.day, puzzle.answer, attempt.turned_back, puzzle.answer + back)
+}
+
+// With the marker at the end, the plans on show are the two that are judged.
+pub proof fn shows_what_is_judged(puzzle: Puzzle, attempt: Attempt) {
+  require attempt.turned_back == 0
+  claim puzzle.on_show(attempt, :yours) == puzzle.day.after(attempt.turns())
+  claim puzzle.on_show(attempt, :owners) == puzzle.night
+}
+
+// A player who has found just the owner's turns is never shown a difference, wherever they meet.
+pub proof fn the_ends_meet(puzzle: Puzzle, attempt: Attempt) {
+  require attempt.turns() == puzzle.answer
+  claim puzzle.on_show(attempt, :yours) == puzzle.on_show(attempt, :owners)
+
+  turning_back_is_exact(puzzle, attempt, attempt.marker())
+}
+
 pub fn Puzzle.differences_on_show(self, attempt: Attempt) -> List<Cell> {
   claim every cell: Cell {
     result.has(cell)

@@ -24,7 +24,10 @@ pub view Guidance() {
 
 fn advice() -> Text {
   if game.is_solved { return congratulations() }
-  if aids.hint is some(hint) { return "The butler coughs. “{words.hint(hint, game.attempt)}”" }
+  if aids.hint is some(hint) {
+    return "The butler coughs. “{words.hint(hint, game.attempt)}”"
+  }
+
   if game.attempt.cuts.is_empty() {
     return "Press a peg and drag outward to cut a circle. You can trace one on either plan."
   }
@@ -42,7 +45,8 @@ fn advice() -> Text {
 
   cut = chosen else return "Choose a turntable to change it, or drag from a peg to cut another."
 
-  // With a card past the marker, the handle could be on either plan, so it matters more to say which.
+  // With a card past the marker, the handle could be on either plan, so it matters more to say
+  // which.
   if game.attempt.cuts.size > 1 and game.attempt.turned_back == 0 {
     return "Where circles overlap, their order matters. Drag the cards below to change it."
   }
