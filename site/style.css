@@ -156,7 +156,15 @@ h3 {
   gap: 0.5rem;
   margin-top: 0.5rem;
 
-  label { display: flex; align-items: center; align-self: stretch; gap: 0.4rem; margin-left: 0.75rem; font-size: 0.9rem }
+  label {
+    display: flex;
+    align-items: center;
+    align-self: stretch;
+    gap: 0.4rem;
+    margin-left: 0.75rem;
+    font-size: 0.9rem;
+  }
+
   input { margin: 0 }
 }
 

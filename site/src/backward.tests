@@ -2,7 +2,7 @@
 import test_tabs { css, wait }
 import ./helpers {
   advice, click_times, drag, likeness, lineup, listed, make_turn, night_plan, open_still, press_all,
-  survey, survey_at_rest, turn_back, your_room,
+  survey, survey_at_rest, tallies, turn_back, your_room,
 }
 import ./rules/samples { turn_at }
 
@@ -31,7 +31,7 @@ test "the buttons, the keys and the handle all turn the owner's last circle back
 
 test "a room that's solved backward reads forward, and Undo turns it back again" {
   tab = open_still("/?turns=2&seed=5")
-  workshop = survey(tab, night_plan())
+  (parlor, workshop) = (survey(tab, your_room()), survey(tab, night_plan()))
   tab.press("b")
   turn_back(tab, turn_at(9, 3, 3, 2))
   drag(tab, night_plan(), (5.0, 3.0), (8.0, 3.0))
@@ -47,6 +47,11 @@ test "a room that's solved backward reads forward, and Undo turns it back again"
   expect listed(tab)[0] == "1 E3, radius 3 turned back 90° counterclockwise"
   tab.click("Redo")
   expect listed(tab) == solved and likeness(tab) == "100% alike"
+  tab.click("Pull the candlestick")
+  wait(2s)
+  expect not advice(tab).starts_with("Just an innocent parlor")
+  wait(1s)
+  expect advice(tab).starts_with("Just an innocent parlor") and survey(tab, your_room()) == parlor
 }
 
 test "working from both ends, the last circle is found in the middle" {
@@ -125,4 +130,28 @@ test "two cards that cancel out leave the owner's plan exactly as it was drawn" 
   expect survey_at_rest(tab, night_plan()) != as_drawn
   press_all(tab, "c c e")
   expect survey_at_rest(tab, night_plan()) == as_drawn
+}
+
+test "the keys still work while the switch has the focus" {
+  tab = open_still()
+  tab.press_in(switch, "space")
+  press_all(tab, "n left b n . ,")
+  expect lineup(tab) == "H6 | G6" and tab.is_focused(switch) and not tab.is_checked(switch)
+}
+
+test "the longest answer can be turned back by eight of the largest circles" {
+  set_time_limit(2m)
+  tab = open_still("/?turns=6&seed=4294967295")
+  press_all(tab, "b d")
+  for keys in [
+    "", " left", " right", " up", " left left", " right right", " up left", " up right",
+  ] {
+    press_all(tab, "n w w e{keys}")
+  }
+
+  score = likeness(tab)
+  for made in 0..=8 {
+    expect tallies(tab)[0].starts_with("{made} card") and likeness(tab) == score
+    tab.press(".")
+  }
 }

@@ -73,6 +73,12 @@ test "the cards past the marker are turned back last first, and leave the other 
     == puzzle.day.after(puzzle.answer + [turn_at(9, 5, 3, 7), turn_at(7, 5, 3, 10)])
 }
 
+test "two cards that cancel out leave every cell of the owner's plan as it was" {
+  puzzle = tiled_puzzle()
+  attempt = Attempt.of([turn_at(8, 6, 3, 1), turn_at(8, 6, 3, 11)], turned_back: 2)
+  expect puzzle.on_show(attempt, :owners) == puzzle.night
+}
+
 test "the marker goes to the end of a list that solves the room, and of no other" {
   puzzle = tiled_puzzle()
   var right = Attempt.of(puzzle.answer, turned_back: 2)
