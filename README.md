@@ -33,10 +33,12 @@ The rules see a plan as the colors in the middles of its two-inch cells, so they
 - A card has its number and handle on its own side's plan, and turns that floor the way that you ask. Past the marker, the card and any hint give the angle that it's turned back by. A tap on a plan chooses one of that plan's circles if it can, and otherwise one of the other's.
 - Moving or removing a card leaves the others on their sides. The marker can be dragged as a card can.
 - "Show differences" marks, on the plan for visitors, where the two plans on show differ.
-- Each room saves its marker, and tabs keep it in step. A game that was saved without one has it at the end.
+- Each room saves its marker, and tabs keep it in step. A game that was saved without one has it at the end, and an entry whose marker lies outside its list is damaged.
 - Moving the marker isn't a step for Undo, but Undo and Redo put it back where it last stood with those cards. Moving a card across it is a step, in the tab where that's done, even if the order stays the same.
 
-**A click too many does no harm.** Once a room is solved, the Turn, Size, Move and Remove buttons stay where they are and do nothing, so more clicks, taps or presses of Enter or Space neither leave the room nor change the turns. The way onward comes after them, and Tab goes straight to it. In a narrow window the candlestick takes the place of the cards, which go below. In a wide one, a card whose words get longer can start a new row where the buttons were, but a click there only chooses it.
+**A click too many does no harm.** Once a room is solved, the Turn, Size, Move and Remove buttons stay where they are and do nothing, so more clicks, taps or presses of Enter or Space neither leave the room nor change the turns. The way onward comes after them, and Tab goes straight to it. In a narrow window the candlestick takes the place of the cards, which go below.
+
+**"Just an innocent parlor"** is said only once the candlestick has undone every turn. **The pegs' letters and numbers** are in type of at least 10 pixels on any plan that's 272 pixels wide or more, as it is on a phone.
 
 **Each room's saved game stands alone.** A room whose entry in the notebook can't be read starts afresh, with no turns and no solved mark, and every other room keeps both. If the notebook is so damaged that its rooms can't be told apart, as when it's no longer JSON, they all start afresh. A browser that's killed may lose its last minute of saves.
 
@@ -45,7 +47,9 @@ The rules see a plan as the colors in the middles of its two-inch cells, so they
 - **A turn** moves nothing outside its circle. If its angle isn't zero, it moves every point inside but the center. The inside turns in one piece, and nothing crosses the rim.
 - **Reversing:** making a list of turns last first and each the other way puts every point back exactly. Points are kept as four whole numbers, so even a turn of 30° rounds nothing.
 - **Plans:** after some turns, each cell has the color of the cell that its middle came from. A turn changes no cell whose middle is outside its circle, and a list of turns followed by its reverse leaves every cell as it was.
-- **No overflow:** turning a plan by up to 50 turns can't overflow, or take floor off the plan. So checking a puzzle and judging the player never panic, and the page never asks either about more than eight turns.
+- **Turning back is exact.** If the cards past the marker are the owner's last turns, the rules' plan for after dark is, cell for cell, the room that the owner's earlier turns make. If they're all of the owner's turns, it's the first plan. With the marker at the end, the two plans on show are the two that are judged, and the differences between the plans on show are just the cells whose colors differ.
+- **The marker:** "Earlier" and "Later" move it by one card, stop at the ends, and change no card or their order, which are all that the score goes by. A new circle goes right beside it, on the side that's asked for, and removing a card leaves the others on their sides. The check that's made after each change sends the marker to the end if the room is solved, and otherwise leaves it. A Turn button or key changes the angle of a card past the marker the opposite way to one before it.
+- **No overflow:** turning a plan by up to 50 turns can't overflow, or take floor off the plan. So checking a puzzle, judging the player and working out the plans on show never panic, and the page never asks them about a list of more than eight turns.
 - **Every turn shows.** A puzzle's two plans are visibly different, in just the sense above. Each turn makes a visible difference when it's made, and so would leaving it out. The maker proposes puzzles at random and this is checked on each. What's proved is that nothing gets past that check, and that it refuses nothing else.
 - **Order matters.** A room has the number of turns that was asked for, and never uses a circle twice. Each circle after the first reaches more than a foot into an earlier one. If there are several turns, making them in the opposite order gives a visibly different plan, and doesn't solve the room. The overlaps and the order are checked on each room too, and nothing gets past that. Other changes of order may still solve it.
 - **A workshop** has at least one machine that isn't a lantern. That's checked on each room too.
@@ -63,14 +67,16 @@ The rules see a plan as the colors in the middles of its two-inch cells, so they
 **Only tested:**
 
 - That the whole-number arithmetic agrees with sines and cosines.
-- That both canvases show the plans that the rules judge, in the passage as in the parlor. Three rooms are compared cell by cell, allowing for the shadows, the night's tint and the lamps. That leaves out gears, the edges of shapes, and cells under a peg or a marking.
-- That the page draws the candlestick's angles, and that a swivel starts, is smooth and comes to its end.
+- That both canvases show the plans that the rules judge, in the passage as in the parlor. Four rooms are compared cell by cell, three of them with cards turned back too, allowing for the shadows, the night's tint and the lamps. That leaves out gears, the edges of shapes, and cells under a peg or a marking.
+- That cards which aren't the owner's turns are turned back last first and each the other way, and that the machines are then unlit.
+- That dragging a card or the marker leaves the others in order and on their sides, and that the page makes the check for a solved room after every change.
+- That the page draws the candlestick's angles, that a swivel starts, is smooth and comes to its end, and that the parlor isn't announced before then.
 - That the maker finds a room for a seed, and that the machines are behind the walls by day.
 - That an address always gives the same room. The tests pin the house's nine addresses and answers, and the color of every cell in those rooms and 64 commissioned ones.
 - That there's always a hint, that it stays until it's followed, and that following them leads to the owner's turns.
-- That more presses where a button solved the room do nothing. That's tried in three rooms and sixteen windows.
+- That more presses where a button solved the room do nothing. That's tried in four rooms and sixteen windows, two of the rooms with cards turned back.
 - That a damaged entry costs no other room anything.
-- Dragging, the keys, Undo, saving, several tabs, addresses, and the layout in windows from 320 pixels up.
+- Dragging, the keys, Undo, saving, several tabs, addresses, the wording of cards, hints and advice, the size of the pegs' type, and the layout in windows from 320 pixels up, where the marker's controls and both plans are in view at once.
 
 Nothing checks what the sounds are like.
 
@@ -78,7 +84,7 @@ Nothing checks what the sounds are like.
 
 It's all in site/src.
 
-- **rules/** has no page in it. Begin with geometry.stet, turntable.stet and puzzles.stet. ideal.stet has the model that the geometry is proved against, and bounds.stet proves that the floor stays on the plan and its numbers stay small.
+- **rules/** has no page in it. Begin with geometry.stet, turntable.stet and puzzles.stet. attempts.stet has the player's cards and the marker. ideal.stet has the model that the geometry is proved against, and bounds.stet proves that the floor stays on the plan and its numbers stay small.
 - **making/** builds a room from a seed. The parlor is furnished as it stands by day. The workshop is fitted out as it stands after dark and then turned backward, which is why its machines are in pieces until the room is solved.
 - **art/** has the furniture and the machines, as shapes that both the rules and **drawing/** read.
 - The files at the top hold the page's state, and **views/** has its markup.
