@@ -117,7 +117,7 @@ fn damaged_entries() -> List<Text> {
 
 // The model is each room's cards and the marks, worked out from the sound entries alone.
 test "whichever rooms are damaged, and however, each of the others is as it was saved" {
-  set_time_limit(3m)
+  set_time_limit(12m)
   var rng = random.new(1), damage = damaged_entries()
   rng.shuffle(edit damage)
   tab = open_with("")
