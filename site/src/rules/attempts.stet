@@ -161,6 +161,8 @@ pub fn nudged(turn: Turn, nudge: Nudge) -> Turn? {
 
 // The chosen turn, once it's nudged on the plan that shows it.
 pub fn Attempt.chosen_nudged(self, nudge: Nudge) -> Turn? {
+  claim if nudge.steps != 0 { (result is none) == (@chosen_cut() is none) }
+
   // Past the marker, turning the floor clockwise takes a step off the turn as it's made.
   claim if result is some(turn) and @chosen_cut() is some(was) {
     way = if @side_of(was) == :yours { 1 } else { -1 }
