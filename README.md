@@ -19,6 +19,12 @@ It's written in Stet, whose pages are experimental. It has only been tried in Ch
 
 The house has nine rooms, of one to five turns. "New room" makes another of up to six, and its address gives a friend the same room. The browser remembers your turns in each. Tabs that are in the same room keep in step, and Undo takes back another tab's change as it would your own.
 
+"From my cards", at the end of that menu, sets your own cards as a room for a friend.
+
+## A question for the owner
+
+Should a Guest Room be free of the rules that the maker's rooms keep? The brief has every turn make a visible difference, and later circles overlap so that order matters, and the hints rely on no circle being used twice. Nothing lifts those for a Guest Room, so cards that break one are refused, as two circles that lie apart are. Allowing more later would break no address.
+
 ## The rules
 
 A circle has its center on a peg and a radius of one to five feet, and lies within the plan. Its rim stays still. An angle is a whole number of 30° steps. The floor takes up to eight turntables.
@@ -35,6 +41,13 @@ The rules see a plan as the colors in the middles of its two-inch cells, so they
 - "Show differences" marks, on the plan for visitors, where the two plans on show differ.
 - Each room saves its marker, and tabs keep it in step. A game that was saved without one has it at the end, and an entry whose marker lies outside its list is damaged.
 - Moving the marker isn't a step for Undo, but Undo and Redo put it back where it last stood with those cards. Moving a card across it is a step, in the tab where that's done, even if the order stays the same.
+
+**A Guest Room** has the first plan of the room that it was made in, and the whole list of cards as the owner's turns, wherever the marker stood. One that's made in a Guest Room has that same first plan, and only the cards in the list.
+
+- It takes one to six cards, which have to keep the rules of any room. Each makes a visible difference, no circle is used twice, each circle after the first reaches more than a foot into an earlier one, and the opposite order gives a visibly different plan. Otherwise a notice says why, and nothing else changes. The notice goes after ten seconds, or once the cards or the room change.
+- Its address is the usual one, then `&cards=`, and four lowercase hexadecimal digits for each turn: column (A is 1), row, radius, and steps clockwise. If those can't be read or would be refused, it leads to the first unsolved room, as any address that names no room does.
+- It has its own saved game. "From my cards" always opens it with no cards, so if you've played that very room before, Undo brings those cards back. Its address opens it as you left it.
+- Its machines stay unlit and still on both plans, even once it's solved. "Commission another like it" gives a maker's room with as many turns as the owner has there.
 
 **A click too many does no harm.** Once a room is solved, the Turn, Size, Move and Remove buttons stay where they are and do nothing, so more clicks, taps or presses of Enter or Space neither leave the room nor change the turns. The way onward comes after them, and Tab goes straight to it. In a narrow window the candlestick takes the place of the cards, which go below.
 
