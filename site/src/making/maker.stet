@@ -53,7 +53,7 @@ pub fn make(recipe: Recipe) -> Room {
     if sketching.faults(turns) > 0 { continue }
     (by_day, by_night) = (parlor.furnish(edit rng), workshop.fit_out(edit rng, turns))
     day = Plan.painted_by(point => color_by_day(by_day, by_night, turns, point))
-    puzzle = Puzzle.checked(day, turns) else continue
+    puzzle = Puzzle.checked(day, turns) catch _ { continue }
 
     // Two things have to move or glow, and they can't both be lanterns.
     if by_night.machines().size < 2 { continue }

@@ -52,8 +52,8 @@ test "in a room of several turns, their order always matters" {
 // The maker hardly ever proposes such a puzzle, so no seed in these tests reaches that check.
 test "order doesn't matter to circles that lie apart, and does to those that cross" {
   day = floor_with_rug(12, 54, 108, 12)
-  apart = Puzzle.checked(day, [turn_at(2, 5, 2, 3), turn_at(9, 5, 2, 3)]) else panic("discarded")
-  crossing = Puzzle.checked(day, [turn_at(4, 5, 3, 3), turn_at(7, 5, 3, 3)]) else panic("discarded")
+  apart = Puzzle.checked(day, [turn_at(2, 5, 2, 3), turn_at(9, 5, 2, 3)])
+  crossing = Puzzle.checked(day, [turn_at(4, 5, 3, 3), turn_at(7, 5, 3, 3)])
   expect not order_matters(apart) and order_matters(crossing)
 }
 

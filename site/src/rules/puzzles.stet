@@ -27,23 +27,34 @@ fn without(turns: [Turn], index: Int) -> List<Turn> {
   turns[..index] + turns[index + 1..]
 }
 
+// Why a puzzle is discarded. Places in the list count from 0.
+pub type Flaw = plans_alike | unseen_turn(place: Int)
+
+// A turn shows if it makes a visible difference when it's made, and so would leaving it out.
+pub spec fn turn_shows(day: Plan, answer: [Turn], index: Int) -> Bool {
+  require 0 <= index < answer.size <= most_cuts
+
+  day.after(answer).is_visibly_unlike(day.after(without(answer, index)))
+    and day.after(answer[..index]).is_visibly_unlike(day.after(answer[..index + 1]))
+}
+
 // Discards the puzzle if its turns cancel out, if it would look the same without one of them, or if
 // one doesn't show when it's made. Those last two aren't quite the same, since a later turn can set
 // a difference askew, where it covers a few more cells or a few less.
-pub fn Puzzle.checked(day: Plan, answer: [Turn]) -> Puzzle? {
+pub fn Puzzle.checked(day: Plan, answer: [Turn]) -> Puzzle {
   proved require answer.size <= most_cuts
   claim never panics
 
-  spec every_turn_shows = every index in 0..answer.size {
-    day.after(answer).is_visibly_unlike(day.after(without(answer, index)))
-      and day.after(answer[..index]).is_visibly_unlike(day.after(answer[..index + 1]))
+  spec every_turn_shows = every index in 0..answer.size { turn_shows(day, answer, index) }
+  claim succeeds == (every_turn_shows and day.is_visibly_unlike(day.after(answer)))
+  claim if succeeds { result.day == day and result.answer == answer }
+  claim if fails :plans_alike { not day.is_visibly_unlike(day.after(answer)) }
+  claim if fails :unseen_turn(place) {
+    0 <= place < answer.size and not turn_shows(day, answer, place)
   }
 
-  claim (result is not none) == (every_turn_shows and day.is_visibly_unlike(day.after(answer)))
-  claim if result is some(puzzle) { puzzle.day == day and puzzle.answer == answer }
-
   night = day.after(answer)
-  if not day.is_visibly_unlike(night) { return none }
+  if not day.is_visibly_unlike(night) { fail Flaw.plans_alike }
   var before = day
   for index in 0..answer.size {
     invariant before == day.after(answer[..index])
@@ -51,8 +62,11 @@ pub fn Puzzle.checked(day: Plan, answer: [Turn]) -> Puzzle? {
     made = if index == answer.size - 1 { night } else { day.after(answer[..index + 1]) }
     prove before.is_visibly_unlike(made)
       == day.after(answer[..index]).is_visibly_unlike(day.after(answer[..index + 1]))
-    if not before.is_visibly_unlike(made) { return none }
-    if not night.is_visibly_unlike(day.after(without(answer, index))) { return none }
+    if not before.is_visibly_unlike(made) { fail Flaw.unseen_turn(index) }
+    if not night.is_visibly_unlike(day.after(without(answer, index))) {
+      fail Flaw.unseen_turn(index)
+    }
+
     before = made
   }
 

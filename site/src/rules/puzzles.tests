@@ -6,22 +6,22 @@ const day = floor_with_rug(66, 54, 12, 12)
 const half = turn_at(5, 5, 2, 6)
 
 test "a puzzle whose turns all show is kept" {
-  puzzle = Puzzle.checked(day, [half, turn_at(3, 5, 2, 6)]) else panic("it was discarded")
+  puzzle = Puzzle.checked(day, [half, turn_at(3, 5, 2, 6)])
   expect puzzle.night == floor_with_rug(18, 54, 12, 12)
 }
 
 test "a turn of bare floor is discarded" {
-  expect Puzzle.checked(day, [half, turn_at(12, 5, 2, 3)]) is none
+  expect Puzzle.checked(day, [half, turn_at(12, 5, 2, 3)]) fails :unseen_turn(1)
 }
 
 test "a turn that leaves a square rug as it was is discarded" {
-  expect Puzzle.checked(day, [turn_at(6, 5, 2, 3), half]) is none
+  expect Puzzle.checked(day, [turn_at(6, 5, 2, 3), half]) fails :unseen_turn(0)
 }
 
 test "a turn is judged by what's in its circle when it's made, and not by the first plan" {
   beside = turn_at(7, 5, 2, 6)
-  expect Puzzle.checked(day, [beside]) is not none
-  expect Puzzle.checked(day, [half, beside]) is none
+  expect Puzzle.checked(day, [beside]).answer == [beside]
+  expect Puzzle.checked(day, [half, beside]) fails :unseen_turn(1)
 }
 
 // The half turn moves a rug of 17 cells, so it changes 34, which is just under a square foot. The
@@ -33,17 +33,17 @@ test "a turn that doesn't show when it's made is discarded, even if it shows at 
   askew = turn_at(7, 5, 5, 1)
   expect rugs.after([half]).differences(rugs).size == 34
   expect rugs.after([half, askew]).is_visibly_unlike(rugs.after([askew]))
-  expect Puzzle.checked(rugs, [askew]) is not none
-  expect Puzzle.checked(rugs, [half, askew]) is none
+  expect Puzzle.checked(rugs, [askew]).answer == [askew]
+  expect Puzzle.checked(rugs, [half, askew]) fails :unseen_turn(0)
 }
 
 test "turns that cancel out are discarded, and so is having none" {
-  expect Puzzle.checked(day, [half, half]) is none
-  expect Puzzle.checked(day, []) is none
+  expect Puzzle.checked(day, [half, half]) fails :plans_alike
+  expect Puzzle.checked(day, []) fails :plans_alike
 }
 
 test "any turns that give the same picture solve it" {
-  puzzle = Puzzle.checked(day, [half]) else panic("it was discarded")
+  puzzle = Puzzle.checked(day, [half])
   expect puzzle.judge([turn_at(5, 5, 3, 2), turn_at(5, 5, 3, 4)]).is_solved()
   expect not puzzle.judge([turn_at(5, 5, 2, 5)]).is_solved()
 
@@ -55,7 +55,7 @@ test "any turns that give the same picture solve it" {
 fn tiled_puzzle() -> Puzzle {
   tiles = Plan.painted_by(point => Color(point.at_0 * 0x2f0b35 + point.at_90 * 0x0b3571))
   answer = [turn_at(5, 5, 4, 1), turn_at(9, 6, 5, 7), turn_at(8, 3, 3, 10)]
-  Puzzle.checked(tiles, answer) else panic("it was discarded")
+  Puzzle.checked(tiles, answer)
 }
 
 test "with the owner's turns, the two ends meet wherever the marker stands" {
