@@ -71,7 +71,7 @@ fn Easel.paint_day(self, room: Room) {
   @day.scale(pixels_per_inch, pixels_per_inch)
   draw_layer(@day, room.workshop)
   @day.restore()
-  for swing in swings(reversed(room.puzzle.answer)) { @turn(@day, swing) }
+  for swing in swings(reversed(room.makers_turns)) { @turn(@day, swing) }
 
   @day.save()
   @day.scale(pixels_per_inch, pixels_per_inch)

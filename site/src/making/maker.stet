@@ -5,25 +5,33 @@ import ../art/machines
 import ../rules/colors { Color }
 import ../rules/geometry { Point }
 import ../rules/plans { Plan }
-import ../rules/puzzles { Puzzle }
+import ../rules/puzzles { Flaw, Puzzle }
 import ../rules/turntable { Turn, carry }
 import ./parlor
-import ./sketching { overlap }
+import ./sketching { overlap, reaches_into }
 import ./workshop
 
 pub const most_turns = 6
 
 pub type TurnCount = Int where 1 <= it <= most_turns
-pub data Recipe { turn_count: TurnCount, seed: u32 }
 
-// The parlor is whole by day, and the workshop is whole after dark.
+// A recipe with cards is a Guest Room's. It has the first plan of the maker's room with that turn
+// count and seed, and the cards as the owner's turns.
+pub data Recipe { turn_count: TurnCount, seed: u32, cards: List<Turn> = [] }
+
+pub fn Recipe.is_guest_room(self) -> Bool { not @cards.is_empty() }
+
+// The parlor is whole by day, and the workshop is whole after the maker's turns.
 pub type Room {
   pub readonly recipe: Recipe,
   pub readonly puzzle: Puzzle,
   pub readonly parlor: Layer,
   pub readonly workshop: Layer,
+  pub readonly makers_turns: List<Turn>,
 }
-  claim @puzzle.answer.size == @recipe.turn_count
+  claim @makers_turns.size == @recipe.turn_count
+  claim @puzzle.answer == if @recipe.cards.is_empty() { @makers_turns } else { @recipe.cards }
+  claim 1 <= @puzzle.answer.size <= 6
   // Each circle after the first overlaps an earlier one.
   claim every later in 1..@puzzle.answer.size {
     any earlier in 0..later {
@@ -43,8 +51,18 @@ pub type Room {
     @puzzle.night.is_visibly_unlike(@puzzle.day.after(@puzzle.answer.reversed()))
   }
 
+// Returns none for a Guest Room whose cards are refused.
+pub fn room_for(recipe: Recipe) -> Room? {
+  claim if result is some(room) { room.recipe == recipe }
+  claim if not recipe.is_guest_room() { result == make(recipe) }
+
+  if not recipe.is_guest_room() { return make(recipe) }
+  make(Recipe { ..recipe, cards: [] }).guest_room(recipe.cards) catch _ { return none }
+}
+
 // Keeps building rooms until one passes its checks.
 pub fn make(recipe: Recipe) -> Room {
+  require not recipe.is_guest_room()
   claim result.recipe == recipe
 
   var rng = random.stream(recipe.seed, recipe.turn_count)
@@ -59,7 +77,7 @@ pub fn make(recipe: Recipe) -> Room {
     if by_night.machines().size < 2 { continue }
     if not by_night.things.any(thing => machines.is_machine(thing.figure)) { continue }
     if turns.size > 1 and not order_matters(puzzle) { continue }
-    return Room { recipe, puzzle, parlor: by_day, workshop: by_night }
+    return Room { recipe, puzzle, parlor: by_day, workshop: by_night, makers_turns: turns }
   }
 }
 
@@ -73,9 +91,44 @@ fn order_matters(puzzle: Puzzle) -> Bool {
   puzzle.night.is_visibly_unlike(puzzle.day.after(puzzle.answer.reversed()))
 }
 
+// Why some cards can't make a Guest Room. Places in the list count from 0.
+pub type Refusal =
+  | no_cards
+  | too_many_cards
+  | repeated_circle(place: Int)
+  | flawed(Flaw)
+  | circle_apart(place: Int)
+  | any_order
+
+// Sets these cards as the owner's turns, on this room's first plan. They have to keep the rules of
+// any room.
+pub fn Room.guest_room(self, cards: [Turn]) -> Room {
+  claim if succeeds {
+    result.recipe == Recipe { ..@recipe, cards }
+      and result.puzzle.day == @puzzle.day
+      and result.puzzle.answer == cards
+  }
+
+  if cards.is_empty() { fail Refusal.no_cards }
+  if cards.size > most_turns { fail Refusal.too_many_cards }
+  for place, card in cards {
+    if cards[..place].any(it => it.circle == card.circle) { fail Refusal.repeated_circle(place) }
+  }
+
+  puzzle = Puzzle.checked(@puzzle.day, cards) catch flaw { fail Refusal.flawed(flaw) }
+  for place in 1..cards.size {
+    if not cards[..place].any(it => reaches_into(cards[place].circle, it.circle)) {
+      fail Refusal.circle_apart(place)
+    }
+  }
+
+  if cards.size > 1 and not order_matters(puzzle) { fail Refusal.any_order }
+  Room { ..self, recipe: Recipe { ..@recipe, cards }, puzzle }
+}
+
 // The player can't solve a room of several turns by making them in the opposite order.
 pub proof fn needs_its_order(room: Room) {
-  require room.recipe.turn_count > 1
+  require room.puzzle.answer.size > 1
   claim if room.puzzle.judge(room.puzzle.answer.reversed()) returns verdict {
     not verdict.is_solved()
   }

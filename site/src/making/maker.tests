@@ -67,3 +67,48 @@ test "each later circle shares over a square foot of floor with an earlier one" 
     expect circles[..later].any(earlier => inside.count(point => earlier.has(point)) > 36)
   }
 }
+
+const library = Recipe { turn_count: 2, seed: 5 }
+const two_cards: List<Turn> = [turn_at(6, 7, 3, 3), turn_at(10, 6, 4, 10)]
+
+test "a Guest Room has its room's first plan, and what the cards make of it" {
+  room = make(library)
+  guest = room.guest_room(two_cards)
+  expect guest.puzzle.day == room.puzzle.day
+  expect guest.puzzle.night == room.puzzle.day.after(two_cards)
+  expect guest.puzzle.judge([]).wrong_cells.size == 2299
+  expect guest.puzzle.judge(two_cards.reversed()).percent_alike() == 85
+  expect room_for(guest.recipe) == guest and room_for(library) == room
+}
+
+test "a Guest Room that's made in another has nothing of that one's cards" {
+  room = make(library)
+  card = turn_at(8, 6, 3, 1)
+  expect room.guest_room(two_cards).guest_room([card]) == room.guest_room([card])
+}
+
+fn refusal_of(cards: [Turn]) -> Refusal? {
+  _ = make(library).guest_room(cards) catch refusal { return refusal }
+  none
+}
+
+// A circle of one foot at N1 has only flagstones in it. F7 and K7 reach just a foot into each
+// other.
+test refusal_of {
+  []                                         => :no_cards
+  List.filled_by(7, it => turn_at(3 + it, 6, 3, 3)) => :too_many_cards
+  List.filled_by(6, it => turn_at(3 + it, 6, 3, 3)) => none
+  two_cards + [turn_at(6, 7, 3, 5)]          => :repeated_circle(2)
+  [turn_at(6, 7, 3, 3), turn_at(6, 7, 3, 9)] => :repeated_circle(1)
+  [turn_at(6, 7, 3, 0)]                      => :flawed(:plans_alike)
+  [turn_at(14, 1, 1, 3)]                     => :flawed(:plans_alike)
+  two_cards + [turn_at(8, 6, 3, 0)]          => :flawed(:unseen_turn(2))
+  [turn_at(6, 7, 3, 3), turn_at(11, 7, 3, 3)] => :circle_apart(1)
+  [turn_at(6, 7, 3, 3), turn_at(10, 7, 3, 3)] => none
+  [turn_at(6, 7, 3, 3), turn_at(6, 7, 2, 4)] => :any_order
+}
+
+test "any of the maker's own answers can be set as a Guest Room" {
+  room = make(Recipe { turn_count: each(1..=most_turns), seed: 7 })
+  expect room.guest_room(room.puzzle.answer).puzzle == room.puzzle
+}

@@ -53,9 +53,7 @@ pub fn faults(turns: [Turn]) -> Int {
     circle = turns[index].circle
     earlier = turns[..index].map(turn => turn.circle)
     if earlier.any(other => is_nearer_than(least_spacing, circle, other)) { count += 1 }
-    if not earlier.any(other => is_nearer_than(circle.radius + other.radius - 1, circle, other)) {
-      count += 1
-    }
+    if not earlier.any(other => reaches_into(circle, other)) { count += 1 }
   }
 
   count
@@ -73,6 +71,12 @@ pub spec fn is_well_placed(turns: [Turn], index: Int) -> Bool {
 pub spec fn overlap(a: Circle, b: Circle) -> Bool {
   reach = a.radius + b.radius - 1
   squared_distance(b, a) < reach * reach
+}
+
+pub fn reaches_into(later: Circle, earlier: Circle) -> Bool {
+  claim result == overlap(earlier, later)
+
+  is_nearer_than(later.radius + earlier.radius - 1, later, earlier)
 }
 
 // From center to center, in square feet.
