@@ -3,15 +3,16 @@ import router
 import extra/sortable
 import extra/undo
 import ./house
-import ./making/maker { Recipe }
+import ./making/maker { Recipe, Room }
 import ./notebook
 import ./rules/attempts { Attempt, Nudge, Shift, Side }
 import ./rules/turntable { Circle, Turn }
 import ./sound
 
-live addressed = house.recipe_from(router.query("turns"), router.query("seed"))
+live addressed =
+  house.recipe_from(router.query("turns"), router.query("seed"), cards: router.query("cards"))
 
-pub var room = maker.make(wanted_recipe())
+pub var room = addressed_room() else maker.make(default_recipe())
 pub var attempt = settled(notebook.attempt_in(@room.recipe))
 pub var history = undo.History<Attempt>.new()
 
@@ -23,22 +24,28 @@ pub live verdict = @room.puzzle.judge(@attempt.turns())
 pub live is_solved = @verdict.is_solved()
 live saved = notebook.attempt_in(@room.recipe)
 
+fn addressed_room() -> Room? { maker.room_for(try @addressed) }
+
 // An address that names no room leads to the first one that's still to be solved.
-fn wanted_recipe() -> Recipe {
-  @addressed else (notebook.first_unsolved() else house.chambers[0].recipe)
+fn default_recipe() -> Recipe { notebook.first_unsolved() else house.chambers[0].recipe }
+
+fn enter(take next: Room) {
+  @room = next
+  @attempt = settled(notebook.attempt_in(@room.recipe))
+  @history.clear()
 }
 
 task follow_address {
   restart on @addressed
 
-  recipe = wanted_recipe()
-  if recipe != @room.recipe {
-    @room = maker.make(recipe)
-    @attempt = settled(notebook.attempt_in(recipe))
-    @history.clear()
+  if @addressed == @room.recipe { return }
+  if addressed_room() is some(next) {
+    enter(next)
+  } else {
+    recipe = default_recipe()
+    if recipe != @room.recipe { enter(maker.make(recipe)) }
+    router.replace(house.address_of(recipe))
   }
-
-  if @addressed is none { router.replace(house.address_of(recipe)) }
 }
 
 // What another tab does to this room's turns is a step for Undo here too. Clearing the history

@@ -1,13 +1,12 @@
 import random
 import test_tabs { BrowserTab, css, open_blank_tab, open_tab, role, wait }
 import ./helpers {
-  likeness, lineup, listed, make_turn, night_plan, open_still, solve_first_room, survey, your_room,
+  likeness, lineup, listed, make_turn, night_plan, open_still, room_name, solve_first_room, survey,
+  your_room,
 }
 import ./rules/samples { turn_at }
 
 with test_tabs
-
-fn room_name(tab: BrowserTab) -> Text { tab.texts(css("h2")).join("") }
 
 test "the whole house can be solved with the mouse" {
   set_time_limit(5m)

@@ -20,6 +20,8 @@ pub fn color_at(tab: BrowserTab, plan: Str, x: F64, y: F64) -> Color {
   Color { red: u8(color.r), green: u8(color.g), blue: u8(color.b) }
 }
 
+pub fn room_name(tab: BrowserTab) -> Text { tab.texts(css("h2")).join("") }
+
 pub fn listed(tab: BrowserTab) -> List<Text> { tab.texts(css(".turn")) }
 
 // The list's rows, as in "M6 | G3", with a bar for the marker.

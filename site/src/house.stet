@@ -1,5 +1,9 @@
 // The rooms of the house, from the easiest to the hardest, and their addresses.
+import codec
 import ./making/maker { Recipe, TurnCount }
+import ./rules/attempts { largest_radius }
+import ./rules/geometry { Steps }
+import ./rules/turntable { Circle, Turn }
 
 pub data Chamber { numeral: Text, name: Text, recipe: Recipe, note: Text }
 
@@ -60,8 +64,18 @@ pub const chambers: List<Chamber> = [
   },
 ]
 
-// A recipe that isn't one of the house's own is a room that the player has commissioned.
+// A recipe that isn't one of the house's own is a Guest Room, or one that the player has
+// commissioned.
 pub fn chamber_of(recipe: Recipe) -> Chamber {
+  if recipe.is_guest_room() {
+    return Chamber {
+      numeral: "",
+      name: "The Guest Room",
+      recipe,
+      note: "Set by a guest. Send a friend this page's address, and they shall have the same room.",
+    }
+  }
+
   chambers.first_where(it => it.recipe == recipe) else Chamber {
     numeral: "",
     name: "Commission No. {recipe.seed}",
@@ -74,15 +88,54 @@ pub fn after(recipe: Recipe) -> Recipe? {
   chambers.get(try chambers.find_where(it => it.recipe == recipe) + 1)?.recipe
 }
 
-pub fn address_of(recipe: Recipe) -> Href { "?turns={recipe.turn_count}&seed={recipe.seed}" }
+pub fn address_of(recipe: Recipe) -> Href {
+  if not recipe.is_guest_room() { return "?turns={recipe.turn_count}&seed={recipe.seed}" }
+  "?turns={recipe.turn_count}&seed={recipe.seed}&cards={code_of(recipe.cards)}"
+}
 
-// Reads the two parts of an address.
-pub fn recipe_from(turns: Str?, seed: Str?) -> Recipe? {
-  Recipe { turn_count: try TurnCount.of(try turns?.to_int()), seed: try u32.of(try seed?.to_int()) }
+// Each card is four hexadecimal digits: its column, row, radius and steps.
+pub fn code_of(cards: [Turn]) -> Text { codec.hex(bytes_of(cards)) }
+
+fn bytes_of(cards: [Turn]) -> List<u8> {
+  var bytes = List<u8>()
+  for card in cards {
+    bytes.push(u8(card.circle.column * 16 + card.circle.row))
+    bytes.push(u8(card.circle.radius * 16 + card.steps))
+  }
+
+  bytes
+}
+
+fn card_from(peg: u8, swing: u8) -> Turn? {
+  (column, row, radius) = (Int(peg) / 16, Int(peg) % 16, Int(swing) / 16)
+  if not 1 <= radius <= largest_radius(column, row) { return none }
+  Turn { circle: Circle { column, row, radius }, steps: try Steps.of(Int(swing) % 16) }
+}
+
+fn cards_from(code: Str) -> List<Turn>? {
+  bytes = try codec.from_hex(code)
+  var cards = List<Turn>()
+  for place in 0..bytes.size / 2 {
+    cards.push(try card_from(bytes[2 * place], bytes[2 * place + 1]))
+  }
+
+  // Writing them out again rules out capitals, and digits that are left over.
+  if cards.is_empty() or code_of(cards) != code { return none }
+  cards
+}
+
+// Reads the parts of an address. Only a Guest Room's has the third.
+pub fn recipe_from(turns: Str?, seed: Str?, cards: Str? = none) -> Recipe? {
+  Recipe {
+    turn_count: try TurnCount.of(try turns?.to_int()),
+    seed: try u32.of(try seed?.to_int()),
+    cards: if cards is some(code) { try cards_from(code) } else { [] },
+  }
 }
 
 pub proof fn reads_every_recipe_back(recipe: Recipe) {
-  claim recipe_from("{recipe.turn_count}", "{recipe.seed}") == recipe
+  spec cards = if recipe.is_guest_room() { some(code_of(recipe.cards)) } else { none }
+  claim recipe_from("{recipe.turn_count}", "{recipe.seed}", cards) == recipe
 }
 
 expect after(chambers[0].recipe) == chambers[1].recipe and after(chambers[8].recipe) is none

@@ -35,7 +35,10 @@ fn salvage(text: Str) -> Notebook? {
   notebook
 }
 
-fn key_of(recipe: Recipe) -> Text { "{recipe.turn_count}-{recipe.seed}" }
+fn key_of(recipe: Recipe) -> Text {
+  if not recipe.is_guest_room() { return "{recipe.turn_count}-{recipe.seed}" }
+  "{recipe.turn_count}-{recipe.seed}-{house.code_of(recipe.cards)}"
+}
 
 pub fn attempt_in(recipe: Recipe) -> Attempt {
   entry = @saved.value.entries.get(key_of(recipe)) else return Attempt {}

@@ -56,7 +56,7 @@ pub view WayOnward() {
       "On to {house.chamber_of(next).name}"<Icon name={icons.arrow_right}/>
     </a>
   } else {
-    <button class="primary" on.click={commission(game.room.recipe.turn_count)}>
+    <button class="primary" on.click={commission(game.room.puzzle.answer.size)}>
       "Commission another like it"<Icon name={icons.arrow_right}/>
     </button>
     if notebook.first_unsolved() is none {
