@@ -17,9 +17,9 @@ live goal = Goal {
   is_solved: game.is_solved,
 }
 
-pub live is_workshop = @state.is_workshop(@goal)
+pub live are_machines_lit = game.can_run_machines and @state.is_workshop(@goal)
 pub live is_parlor = @state.is_parlor(@goal)
-live are_machines_moving = @is_workshop and not @wants_stillness
+live are_machines_moving = @are_machines_lit and not @wants_stillness
 
 fn held_angle(cut: Cut) -> F64 {
   slack = if cut.id == pointing.preview.chosen { pointing.drag?.slack() else 0.0 } else { 0.0 }

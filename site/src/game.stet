@@ -22,6 +22,10 @@ pub var working_side = Side.yours
 pub live turns = @attempt.turns()
 pub live verdict = @room.puzzle.judge(@attempt.turns())
 pub live is_solved = @verdict.is_solved()
+
+// Running machines are drawn whole, where the maker stood them, and a Guest Room's may be in pieces.
+pub live can_run_machines = not @room.recipe.is_guest_room()
+
 live saved = notebook.attempt_in(@room.recipe)
 
 fn addressed_room() -> Room? { maker.room_for(try @addressed) }

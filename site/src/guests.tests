@@ -2,7 +2,7 @@
 import test_tabs { BrowserTab, css, open_tab, wait }
 import ./helpers {
   advice, click_times, drag, likeness, lineup, listed, make_turn, night_plan, open_still, room_name,
-  solve_first_room,
+  solve_first_room, survey, your_room,
 }
 import ./rules/samples { turn_at }
 import ./rules/turntable { Turn }
@@ -11,6 +11,7 @@ with test_tabs
 
 const library = "/?turns=2&seed=5"
 const guest_room = "/?turns=2&seed=5&cards=6733a64a"
+const library_turns: List<Turn> = [turn_at(5, 3, 3, 4), turn_at(9, 3, 3, 10)]
 const two_cards: List<Turn> = [turn_at(6, 7, 3, 3), turn_at(10, 6, 4, 10)]
 
 const six_cards: List<Turn> = [
@@ -38,6 +39,35 @@ test "a friend solves a Guest Room, which keeps its own game and leaves room III
   tab.click("Start over")
   for card in reverse two_cards { make_turn(tab, card) }
   expect likeness(tab) == "85% alike"
+}
+
+// The machines aren't asked to stand still here. Room III's own turns leave them whole.
+test "a solved Guest Room stays unlit and still, and the candlestick swivels it there and back" {
+  set_time_limit(2m)
+  (code, cards) = each(("6733a64a", two_cards), ("5334933a", library_turns))
+  tab = open_tab(library)
+  tab.set_frame_rate(10)
+  parlor = survey(tab, your_room())
+  tab.visit("{library}&cards={code}")
+  for card in cards { make_turn(tab, card) }
+  wait(3s)
+  after_dark = survey(tab, night_plan())
+  expect survey(tab, your_room()) == after_dark and after_dark != parlor
+
+  tab.click("Pull the candlestick")
+  wait(4s)
+  expect survey(tab, your_room()) == parlor and advice(tab).starts_with("Just an innocent parlor")
+  tab.click("Pull the candlestick")
+  wait(4s)
+  expect survey(tab, your_room()) == after_dark
+}
+
+test "room III's machines are still lit after dark, on coming from a Guest Room with its turns" {
+  lit = survey(open_still(library), night_plan())
+  tab = open_still("{library}&cards=5334933a")
+  expect survey(tab, night_plan()) != lit
+  tab.click("III, The Library")
+  expect survey(tab, night_plan()) == lit
 }
 
 test "working backward, four hints solve a Guest Room" {

@@ -12,7 +12,7 @@ pub live your_room = Scene {
   side: :yours,
   swings: List.filled_by(pointing.preview.marker(), swing_at),
   darkness: animation.state.darkness,
-  power: if animation.is_workshop { animation.state.power } else { 0.0 },
+  power: if animation.are_machines_lit { animation.state.power } else { 0.0 },
   seconds: animation.seconds,
   has_pegs: not game.is_solved,
   markings: if game.is_solved { [] } else { differences() + markings_on(:yours) },
@@ -24,7 +24,7 @@ pub live night_plan = Scene {
   darkness: 1,
 
   // Running machines are drawn where the owner leaves them, whatever the floor has done since.
-  power: if pointing.preview.turned_back == 0 { 1.0 } else { 0.0 },
+  power: if game.can_run_machines and pointing.preview.turned_back == 0 { 1.0 } else { 0.0 },
   has_pegs: not game.is_solved,
   markings: if game.is_solved { [] } else { markings_on(:owners) },
 }

@@ -94,12 +94,21 @@ fn is_between(pixel: TestColor, low: [F64], high: [F64]) -> Bool {
 
 // Follows the middle of each cell of the first plan through the turns, and looks for its color
 // there. The layers only say where an outline or a thing's shadow may be. `past` has the cards past
-// the marker, which are marked on the plan for after dark, and put its machines out.
-fn expect_to_show(tab: BrowserTab, room: Room, turns: [Turn], hour: Hour, past: [Turn] = []) {
+// the marker, which are marked on the plan for after dark, and put its machines out. `slivers` has
+// the spots that are known to be too thin to read.
+fn expect_to_show(
+  tab: BrowserTab,
+  room: Room,
+  turns: [Turn],
+  hour: Hour,
+  past: [Turn] = [],
+  slivers: [Text] = [],
+) {
   canvas = if hour == :day { your_room() } else { night_plan() }
   (left, top) = pixels(tab, canvas, 0, 0)
   scale = pixels(tab, canvas, 1, 0).0 - left
-  machines = if hour == :day or not past.is_empty() { [] } else { room.workshop.machines() }
+  is_unlit = hour == :day or not past.is_empty() or room.recipe.is_guest_room()
+  machines = if is_unlit { [] } else { room.workshop.machines() }
   lamps = machines.flat_map(lamps_of)
   var in_parlor = 0, in_passage = 0, wrong = List<Text>()
   for cell in 0..cell_count {
@@ -113,7 +122,7 @@ fn expect_to_show(tab: BrowserTab, room: Room, turns: [Turn], hour: Hour, past: 
     brightest = List.filled_by(3, it => color[it] + added[it])
     if not is_between(tab.color_at(canvas, across, down), color, brightest) {
       layer = if parlor.has(middle) { room.parlor } else { room.workshop }
-      laid = if parlor.has(middle) { middle } else { carry(room.puzzle.answer, middle) }
+      laid = if parlor.has(middle) { middle } else { carry(room.makers_turns, middle) }
       if not is_drawn_plain(layer, laid.x(), laid.y()) { continue }
       shading = if is_beside_thing(layer, laid.x(), laid.y()) { 0.7 } else { 1.0 }
       dimmest = color.map(it => it * shading)
@@ -130,7 +139,7 @@ fn expect_to_show(tab: BrowserTab, room: Room, turns: [Turn], hour: Hour, past: 
     if parlor.has(at) { in_parlor += 1 } else { in_passage += 1 }
   }
 
-  expect wrong == []
+  expect wrong == slivers
 
   // The parlor has 3,038 cells and the passage 3,298, and most of each must have been compared.
   expect in_parlor > 2000 and in_passage > 2200
@@ -187,6 +196,22 @@ test "with turns that aren't the owner's, both plans show what the rules have on
   expect_to_show(tab, room, turns[..1], :day)
   back = room.puzzle.answer + [turn_at(7, 3, 3, 3), turn_at(11, 5, 4, 10)]
   expect_to_show(tab, room, back, :night, past: turns[1..])
+}
+
+// The second is on room I's plan, and the third has the turns that make room III's machines whole.
+test "a Guest Room shows its room's first plan, and what the cards make of that, unlit" {
+  set_time_limit(2m)
+  (turns, seed, cards) =
+    each(("2", "5", "6733a64a"), ("1", "0", "44338436c439c7328745473b"), ("2", "5", "5334933a"))
+  recipe = house.recipe_from(turns, seed, cards: cards) else panic("that isn't an address")
+  room = maker.make(Recipe { ..recipe, cards: [] }).guest_room(recipe.cards)
+  tab = open_still("/{house.address_of(recipe)}")
+  expect_to_show(tab, room, [], :day)
+
+  // One middle lands a tenth of an inch inside J6's rim, with an armchair's outlines on its other
+  // side.
+  slivers: List<Text> = if cards == "6733a64a" { ["8.69, 9.77"] } else { [] }
+  expect_to_show(tab, room, recipe.cards, :night, slivers: slivers)
 }
 
 // How tall the ink is, in the page's pixels, in the half foot of the frame round this spot.
