@@ -1,5 +1,6 @@
 import browser
 import icons { Icon }
+import widgets/toasts
 import widgets/tooltips
 import ./game
 import ./keys
@@ -28,6 +29,7 @@ view Page() {
       <Guidance/>
       <Bench/>
     </main>
+    <toasts.ToastList/>
     <tooltips.Tooltips/>
   </div>
 }

@@ -133,6 +133,18 @@ pub fn reorder(move: sortable.Move<Int?>) {
 
 pub fn start_over() { commit(Attempt {}) }
 
+// Goes to the Guest Room that the cards make, or fails with the reason and changes nothing. If that
+// very room has been played before, Undo brings its cards back.
+pub fn open_guest_room() {
+  guest = @room.guest_room(@turns)
+  if guest.recipe != @room.recipe {
+    enter(guest)
+    router.push(house.address_of(@room.recipe))
+  }
+
+  start_over()
+}
+
 pub fn go_back() {
   if @history.undo(edit @attempt) { save() }
 }

@@ -1,4 +1,5 @@
 // How the page words turns and hints.
+import ./making/maker { Refusal }
 import ./rules/attempts { Attempt, Nudge, Shift, Side, shorter_way }
 import ./rules/geometry { Steps, half_turn }
 import ./rules/hints { Hint }
@@ -47,6 +48,23 @@ pub fn hint(it: Hint, attempt: Attempt) -> Text {
     :turn(wanted) => "The circle at {circle(wanted.circle)}, should go {angle(wanted.steps)}."
     :remove(place) => "The owner has no need of your number {place + 1}."
     :reorder(from, to) => "Your number {from + 1} ought to be number {to + 1}."
+  }
+}
+
+pub fn refusal(it: Refusal) -> Text {
+  match it {
+    :no_cards => "A Guest Room needs at least one card. Cut a circle, and turn it."
+    :too_many_cards => "A Guest Room takes six cards at most."
+    :repeated_circle(place) =>
+      "A Guest Room can't use a circle twice, and card {place + 1} repeats an earlier one."
+    :flawed(:plans_alike) =>
+      "A Guest Room needs two different plans, and your cards make no visible difference."
+    :flawed(:unseen_turn(place)) =>
+      "Every card of a Guest Room has to show, and card {place + 1} makes no visible difference."
+    :circle_apart(place) =>
+      "A Guest Room's circles have to overlap. Card {place + 1} must reach more than a foot into an earlier one."
+    :any_order =>
+      "Order has to matter in a Guest Room, and your cards look much the same in the opposite order."
   }
 }
 

@@ -38,6 +38,9 @@ pub view Help() {
         <p>
           "Look for arcs in the plan for after dark. The last circle is always whole, and any turns that give the same picture will do."
         </p>
+        <p>
+          "To set a room for a friend, turn one to six overlapping circles, and choose “From my cards” in the New room menu. Your cards become the owner's turns in the Guest Room. Then send your friend its address."
+        </p>
         <button class="primary" on.click={@is_open = false}>"To work"</button>
       </section>
       <section>

@@ -2,13 +2,31 @@
 import icons { Icon }
 import router
 import widgets/menus
+import widgets/toasts
 import ../game
 import ../house
 import ../making/maker { Recipe, TurnCount, most_turns }
 import ../notebook
+import ../words
 
 fn commission(turn_count: TurnCount) {
   router.push(house.address_of(Recipe { turn_count, seed: u32(1000 + Random.below(999_000)) }))
+}
+
+// A toast that has a button goes when its action is stopped, so only the latest reason shows.
+action set_own_cards() {
+  restart if running
+
+  game.open_guest_room() catch refusal {
+    _ = await toasts.show_with_button(words.refusal(refusal), "OK", kind: :warning)
+  }
+}
+
+// The reason was about the cards as they were.
+task drop_refusal {
+  restart on game.room.recipe, game.turns
+
+  set_own_cards.stop()
 }
 
 pub view RoomLinks() {
@@ -37,6 +55,7 @@ pub view CommissionMenu() {
         {count.with_noun("turn", "turns")}
       </menus.MenuItem>
     }
+    <menus.MenuItem on.click={set_own_cards()}>"From my cards"</menus.MenuItem>
   </menus.Menu>
 }
 
