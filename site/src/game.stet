@@ -23,7 +23,8 @@ pub live turns = @attempt.turns()
 pub live verdict = @room.puzzle.judge(@attempt.turns())
 pub live is_solved = @verdict.is_solved()
 
-// Running machines are drawn whole, where the maker stood them, and a Guest Room's may be in pieces.
+// Running machines are drawn whole, where the maker stood them, and a Guest Room's may be in
+// pieces.
 pub live can_run_machines = not @room.recipe.is_guest_room()
 
 live saved = notebook.attempt_in(@room.recipe)

@@ -40,6 +40,11 @@ fn key_of(recipe: Recipe) -> Text {
   "{recipe.turn_count}-{recipe.seed}-{house.code_of(recipe.cards)}"
 }
 
+// No two rooms share an entry.
+pub proof fn keys_differ(recipe: Recipe, other: Recipe) {
+  claim (key_of(recipe) == key_of(other)) == (recipe == other)
+}
+
 pub fn attempt_in(recipe: Recipe) -> Attempt {
   entry = @saved.value.entries.get(key_of(recipe)) else return Attempt {}
   Attempt.of(entry.turns, turned_back: entry.turned_back)

@@ -61,10 +61,8 @@ pub fn refusal(it: Refusal) -> Text {
       "A Guest Room needs two different plans, and your cards make no visible difference."
     :flawed(:unseen_turn(place)) =>
       "Every card of a Guest Room has to show, and card {place + 1} makes no visible difference."
-    :circle_apart(place) =>
-      "A Guest Room's circles have to overlap. Card {place + 1} must reach more than a foot into an earlier one."
-    :any_order =>
-      "Order has to matter in a Guest Room, and your cards look much the same in the opposite order."
+    :circle_apart(place) => "A Guest Room's circles have to overlap. Card {place + 1} must reach more than a foot into an earlier one."
+    :any_order => "Order has to matter in a Guest Room, and your cards look much the same in the opposite order."
   }
 }
 

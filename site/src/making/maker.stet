@@ -2,10 +2,11 @@
 import random
 import ../art/layers { Layer }
 import ../art/machines
+import ../rules/attempts { Attempt }
 import ../rules/colors { Color }
 import ../rules/geometry { Point }
 import ../rules/plans { Plan }
-import ../rules/puzzles { Flaw, Puzzle }
+import ../rules/puzzles { Flaw, Puzzle, turn_shows }
 import ../rules/turntable { Turn, carry }
 import ./parlor
 import ./sketching { overlap, reaches_into }
@@ -54,7 +55,7 @@ pub type Room {
 // Returns none for a Guest Room whose cards are refused.
 pub fn room_for(recipe: Recipe) -> Room? {
   claim if result is some(room) { room.recipe == recipe }
-  claim if not recipe.is_guest_room() { result == make(recipe) }
+  claim if not recipe.is_guest_room() { identical(result, some(make(recipe))) }
 
   if not recipe.is_guest_room() { return make(recipe) }
   make(Recipe { ..recipe, cards: [] }).guest_room(recipe.cards) catch _ { return none }
@@ -100,6 +101,35 @@ pub type Refusal =
   | circle_apart(place: Int)
   | any_order
 
+spec fn is_repeated(cards: [Turn], place: Int) -> Bool {
+  require 0 <= place < cards.size
+
+  any earlier in 0..place { cards[earlier].circle == cards[place].circle }
+}
+
+spec fn is_apart(cards: [Turn], place: Int) -> Bool {
+  require 0 <= place < cards.size
+
+  place > 0
+    and every earlier in 0..place { not overlap(cards[earlier].circle, cards[place].circle) }
+}
+
+// Whether a refusal is true of these cards, on this first plan.
+spec fn Refusal.applies(self, day: Plan, cards: [Turn]) -> Bool {
+  is_short = cards.size <= 6
+  match self {
+    :no_cards => cards.size == 0
+    :too_many_cards => cards.size > 6
+    :repeated_circle(place) => 0 <= place < cards.size and is_repeated(cards, place)
+    :flawed(:plans_alike) => is_short and not day.is_visibly_unlike(day.after(cards))
+    :flawed(:unseen_turn(place)) =>
+      is_short and 0 <= place < cards.size and not turn_shows(day, cards, place)
+    :circle_apart(place) => 0 <= place < cards.size and is_apart(cards, place)
+    :any_order =>
+      1 < cards.size <= 6 and not day.after(cards).is_visibly_unlike(day.after(cards.reversed()))
+  }
+}
+
 // Sets these cards as the owner's turns, on this room's first plan. They have to keep the rules of
 // any room.
 pub fn Room.guest_room(self, cards: [Turn]) -> Room {
@@ -107,7 +137,16 @@ pub fn Room.guest_room(self, cards: [Turn]) -> Room {
     result.recipe == Recipe { ..@recipe, cards }
       and result.puzzle.day == @puzzle.day
       and result.puzzle.answer == cards
+      and result.puzzle.night == @puzzle.day.after(cards)
   }
+
+  // The picture of the first plan is painted from these.
+  claim if succeeds {
+    identical((result.parlor, result.workshop), (@parlor, @workshop))
+      and result.makers_turns == @makers_turns
+  }
+
+  claim if fails refusal { refusal.applies(@puzzle.day, cards) }
 
   if cards.is_empty() { fail Refusal.no_cards }
   if cards.size > most_turns { fail Refusal.too_many_cards }
@@ -124,6 +163,21 @@ pub fn Room.guest_room(self, cards: [Turn]) -> Room {
 
   if cards.size > 1 and not order_matters(puzzle) { fail Refusal.any_order }
   Room { ..self, recipe: Recipe { ..@recipe, cards }, puzzle }
+}
+
+// A Guest Room's recipe gives a friend the very room that was set, wherever that was done.
+pub proof fn a_friend_gets_the_same_room(recipe: Recipe, cards: [Turn]) {
+  claim if room_for(recipe) returns some(room) and room.guest_room(cards) returns guest {
+    identical(room_for(guest.recipe), some(guest))
+  }
+}
+
+// Any room is unsolved at first, and has a list that solves it and that the floor can take.
+pub proof fn can_be_solved(room: Room) {
+  claim not room.puzzle.judge([]).is_solved()
+  claim room.puzzle.judge(Attempt.of(room.puzzle.answer).turns()).is_solved()
+
+  plans.no_turns_change_nothing(room.puzzle.day)
 }
 
 // The player can't solve a room of several turns by making them in the opposite order.

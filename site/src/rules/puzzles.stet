@@ -60,13 +60,10 @@ pub fn Puzzle.checked(day: Plan, answer: [Turn]) -> Puzzle {
     invariant before == day.after(answer[..index])
 
     made = if index == answer.size - 1 { night } else { day.after(answer[..index + 1]) }
-    prove before.is_visibly_unlike(made)
-      == day.after(answer[..index]).is_visibly_unlike(day.after(answer[..index + 1]))
-    if not before.is_visibly_unlike(made) { fail Flaw.unseen_turn(index) }
-    if not night.is_visibly_unlike(day.after(without(answer, index))) {
-      fail Flaw.unseen_turn(index)
-    }
-
+    shows =
+      before.is_visibly_unlike(made) and night.is_visibly_unlike(day.after(without(answer, index)))
+    prove shows == turn_shows(day, answer, index)
+    if not shows { fail Flaw.unseen_turn(index) }
     before = made
   }
 
