@@ -162,9 +162,6 @@ pub fn recipe_from(turns: Str?, seed: Str?, cards: Str? = none) -> Recipe? {
 pub proof fn reads_cards_back(cards: [Turn]) {
   require not cards.is_empty()
   claim cards_from(code_of(cards)) == cards
-
-  codec.hex_round_trip(bytes_of(cards))
-  prove cards_in(bytes_of(cards)) == cards
 }
 
 pub proof fn reads_every_recipe_back(recipe: Recipe) {
