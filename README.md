@@ -63,9 +63,11 @@ The rules see a plan as the colors in the middles of its two-inch cells, so they
 - **Turning back is exact.** If the cards past the marker are the owner's last turns, the rules' plan for after dark is, cell for cell, the room that the owner's earlier turns make. If they're all of the owner's turns, it's the first plan. With the marker at the end, the two plans on show are the two that are judged, and the differences between the plans on show are just the cells whose colors differ.
 - **The marker:** "Earlier" and "Later" move it by one card, stop at the ends, and change no card or their order, which are all that the score goes by. A new circle goes right beside it, on the side that's asked for, and removing a card leaves the others on their sides. The check that's made after each change sends the marker to the end if the room is solved, and otherwise leaves it. A Turn button or key changes the angle of a card past the marker the opposite way to one before it.
 - **No overflow:** turning a plan by up to 50 turns can't overflow, or take floor off the plan. So checking a puzzle, judging the player and working out the plans on show never panic, and the page never asks them about a list of more than eight turns.
-- **Every turn shows.** A puzzle's two plans are visibly different, in just the sense above. Each turn makes a visible difference when it's made, and so would leaving it out. The maker proposes puzzles at random and this is checked on each. What's proved is that nothing gets past that check, and that it refuses nothing else.
-- **Order matters.** A room has the number of turns that was asked for, and never uses a circle twice. Each circle after the first reaches more than a foot into an earlier one. If there are several turns, making them in the opposite order gives a visibly different plan, and doesn't solve the room. The overlaps and the order are checked on each room too, and nothing gets past that. Other changes of order may still solve it.
+- **Every turn shows.** A puzzle's two plans are visibly different, in just the sense above. Each turn makes a visible difference when it's made, and so would leaving it out. The maker proposes puzzles at random and this is checked on each, as it is on a Guest Room's cards. What's proved is that nothing gets past that check, and that it refuses nothing else.
+- **Order matters.** A room has the number of turns that was asked for, or in a Guest Room the cards, and never uses a circle twice. Each circle after the first reaches more than a foot into an earlier one. If there are several turns, making them in the opposite order gives a visibly different plan, and doesn't solve the room. The overlaps and the order are checked on each room too, and nothing gets past that. Other changes of order may still solve it.
 - **A workshop** has at least one machine that isn't a lantern. That's checked on each room too.
+- **A Guest Room** has the first plan of the room that it's made in, the cards as the owner's turns, and what they make of that plan as its second. Cards are only refused for a reason that's true of them, and the rules above hold for any that aren't.
+- **A friend gets the same room.** The turn count, seed and cards, as they're written for an address, read back as they were, and no other spelling of the cards is read. They give the very room that was set, even if that was done in another Guest Room. Every room starts unsolved, and its owner's turns fit on the floor and solve it. No two rooms have the same name in the notebook.
 - **Solving:** a room counts as solved just when your plan and the second have the same color in every cell. So the owner's turns always solve it, and so do any others that give the same picture. Only a solved room is 100% alike.
 - **The candlestick** never sends the room the wrong way or past either end. A turn stays as it was made until all the later ones are undone, and its angle is always between that and zero, to within a thousandth of a step. At the instant that a turn is undone, the angles give the plan that so much of the reversed list would, and at the end they give the first plan.
 - **A hint** agrees with the owner's turns. It never asks for a circle that's already cut or a turn that's already made, or to remove the only copy of one of the owner's turns.
@@ -80,12 +82,13 @@ The rules see a plan as the colors in the middles of its two-inch cells, so they
 **Only tested:**
 
 - That the whole-number arithmetic agrees with sines and cosines.
-- That both canvases show the plans that the rules judge, in the passage as in the parlor. Four rooms are compared cell by cell, three of them with cards turned back too, allowing for the shadows, the night's tint and the lamps. That leaves out gears, the edges of shapes, and cells under a peg or a marking.
+- That both canvases show the plans that the rules judge, in the passage as in the parlor. Four of the house's rooms are compared cell by cell, three of them with cards turned back too, and so are three Guest Rooms, allowing for the shadows, the night's tint and the lamps. That leaves out gears, the edges of shapes, cells under a peg or a marking, and one sliver beside a rim.
 - That cards which aren't the owner's turns are turned back last first and each the other way, and that the machines are then unlit.
 - That dragging a card or the marker leaves the others in order and on their sides, and that the page makes the check for a solved room after every change.
 - That the page draws the candlestick's angles, that a swivel starts, is smooth and comes to its end, and that the parlor isn't announced before then.
 - That the maker finds a room for a seed, and that the machines are behind the walls by day.
 - That an address always gives the same room. The tests pin the house's nine addresses and answers, and the color of every cell in those rooms and 64 commissioned ones.
+- That "From my cards" takes the whole list, that the page writes and follows the address, and that each room's game is saved under its own name and changes no other. That a Guest Room's machines stay unlit, and that a refusal is in view and changes nothing.
 - That there's always a hint, that it stays until it's followed, and that following them leads to the owner's turns.
 - That more presses where a button solved the room do nothing. That's tried in four rooms and sixteen windows, two of the rooms with cards turned back.
 - That a damaged entry costs no other room anything.
@@ -98,10 +101,10 @@ Nothing checks what the sounds are like.
 It's all in site/src.
 
 - **rules/** has no page in it. Begin with geometry.stet, turntable.stet and puzzles.stet. attempts.stet has the player's cards and the marker. ideal.stet has the model that the geometry is proved against, and bounds.stet proves that the floor stays on the plan and its numbers stay small.
-- **making/** builds a room from a seed. The parlor is furnished as it stands by day. The workshop is fitted out as it stands after dark and then turned backward, which is why its machines are in pieces until the room is solved.
+- **making/** builds a room from a seed. The parlor is furnished as it stands by day. The workshop is fitted out as it stands after dark and then turned backward, which is why its machines are in pieces until the room is solved. maker.stet also sets a player's cards as a Guest Room.
 - **art/** has the furniture and the machines, as shapes that both the rules and **drawing/** read.
 - The files at the top hold the page's state, and **views/** has its markup.
 
-An address or a saved game holds only a room's seed and its number of turns. So a change to making/, to the sizes or colors of things in art/, or to what `Puzzle.checked` discards can change the rooms. house.tests notices that, unless it's only a rare room that changes. The few rooms that once had only lanterns keep the layouts that they have now, and no other room may change.
+An address or a saved game holds only a room's seed, its number of turns and a Guest Room's cards. So a change to making/, to the sizes or colors of things in art/, or to what `Puzzle.checked` discards can change the rooms, or refuse a Guest Room that has been sent. house.tests notices that, unless it's only a rare room that changes. The few rooms that once had only lanterns keep the layouts that they have now, and no other room may change.
 
-The page uses Stet's look, icons, sortable list, undo, dialog, menu, tooltips and shortcuts. It leaves out extra/zoomable and extra/gestures, since a drag on a plan cuts a circle and both plans have to stay in view, and toasts, since advice and hints stay in one line under the plans for as long as they apply.
+The page uses Stet's look, icons, sortable list, undo, dialog, menu, tooltips, shortcuts and toasts. It leaves out extra/zoomable and extra/gestures, since a drag on a plan cuts a circle and both plans have to stay in view. Only a refusal is a toast, since advice and hints stay in one line under the plans for as long as they apply.
