@@ -57,34 +57,37 @@ The rules see a plan as the colors in the middles of its two-inch cells, so they
 
 **Proved:**
 
+These are about the rules, which see a plan as its cells. What the page draws, says and saves is only tested.
+
 - **A turn** moves nothing outside its circle. If its angle isn't zero, it moves every point inside but the center. The inside turns in one piece, and nothing crosses the rim.
-- **Reversing:** making a list of turns last first and each the other way puts every point back exactly. Points are kept as four whole numbers, so even a turn of 30° rounds nothing.
+- **Reversing:** making a list of turns last first and each the other way puts every point back exactly. Even a turn of 30° rounds nothing.
 - **Plans:** after some turns, each cell has the color of the cell that its middle came from. A turn changes no cell whose middle is outside its circle, and a list of turns followed by its reverse leaves every cell as it was.
-- **Turning back is exact.** If the cards past the marker are the owner's last turns, the rules' plan for after dark is, cell for cell, the room that the owner's earlier turns make. If they're all of the owner's turns, it's the first plan. With the marker at the end, the two plans on show are the two that are judged, and the differences between the plans on show are just the cells whose colors differ.
-- **The marker:** "Earlier" and "Later" move it by one card, stop at the ends, and change no card or their order, which are all that the score goes by. A new circle goes right beside it, on the side that's asked for, and removing a card leaves the others on their sides. The check that's made after each change sends the marker to the end if the room is solved, and otherwise leaves it. A Turn button or key changes the angle of a card past the marker the opposite way to one before it.
-- **No overflow:** turning a plan by up to 50 turns can't overflow, or take floor off the plan. So checking a puzzle, judging the player and working out the plans on show never panic, and the page never asks them about a list of more than eight turns.
-- **Every turn shows.** A puzzle's two plans are visibly different, in just the sense above. Each turn makes a visible difference when it's made, and so would leaving it out. The maker proposes puzzles at random and this is checked on each, as it is on a Guest Room's cards. What's proved is that nothing gets past that check, and that it refuses nothing else.
-- **Order matters.** A room has the number of turns that was asked for, or in a Guest Room the cards, and never uses a circle twice. Each circle after the first reaches more than a foot into an earlier one. If there are several turns, making them in the opposite order gives a visibly different plan, and doesn't solve the room. The overlaps and the order are checked on each room too, and nothing gets past that. Other changes of order may still solve it.
-- **A workshop** has at least one machine that isn't a lantern. That's checked on each room too.
+- **Solving:** a room counts as solved just when your plan and the second have the same color in every cell. Every room starts unsolved, and its owner's turns fit on the floor and solve it. The score is 100% just when the room is solved. Any lower score is only tested.
+- **Turning back is exact.** If the cards past the marker are the owner's last turns, the plan for after dark is, cell for cell, the room that the owner's earlier turns make. If they're all of the owner's turns, it's the first plan. With the marker at the end, the two plans on show are the two that are judged.
+- **"Show differences"** finds just the cells whose colors differ between the two plans on show. That's proved while a card is past the marker. With the marker at the end, it's only tested.
+- **The marker:** "Earlier" and "Later" move it by one card, stop at the ends, and change no card or their order. A new circle goes right beside it, on the side that's asked for, and removing a card leaves the others on their sides. Past the marker, a Turn button or key works out a card's new angle the opposite way. Telling which side that card is on, and giving it the angle, are only tested.
+- **Every turn shows.** A room's two plans are visibly different, in just the sense above. Each of the owner's turns makes a visible difference when it's made, and so would leaving it out.
+- **Order matters.** The owner has as many turns as were asked for, and never uses a circle twice. Each circle after the first reaches more than a foot into an earlier one. If there are several turns, making them in the opposite order gives a visibly different plan, and doesn't solve the room. Other changes of order may still solve it.
+- **A workshop** is fitted out with at least one machine that isn't a lantern. That it's in view after dark is only tested, and a Guest Room's cards may leave it hidden or in pieces.
 - **A Guest Room** has the first plan of the room that it's made in, the cards as the owner's turns, and what they make of that plan as its second. Cards are only refused for a reason that's true of them, and the rules above hold for any that aren't.
-- **A friend gets the same room.** The turn count, seed and cards, as they're written for an address, read back as they were, and no other spelling of the cards is read. They give the very room that was set, even if that was done in another Guest Room. Every room starts unsolved, and its owner's turns fit on the floor and solve it. No two rooms have the same name in the notebook.
-- **Solving:** a room counts as solved just when your plan and the second have the same color in every cell. So the owner's turns always solve it, and so do any others that give the same picture. Only a solved room is 100% alike.
-- **The candlestick** never sends the room the wrong way or past either end. A turn stays as it was made until all the later ones are undone, and its angle is always between that and zero, to within a thousandth of a step. At the instant that a turn is undone, the angles give the plan that so much of the reversed list would, and at the end they give the first plan.
+- **A friend gets the same room,** on the same version of the page. The turn count, seed and cards in an address read back as they were written, and give the very room that was set, even if that was done in another Guest Room. No two rooms are saved under the same name.
+- **The candlestick** never sends the room the wrong way or past either end. It undoes the turns last first, and none swings past its own angle or past zero by more than a thousandth of a step. As each is undone, the plan is the one that the earlier turns make, and at the end it's the first plan.
 - **A hint** agrees with the owner's turns. It never asks for a circle that's already cut or a turn that's already made, or to remove the only copy of one of the owner's turns.
+- **No overflow:** no turn takes floor off the plan, and turning a plan or judging your cards never overflows or panics.
 
 **Where the proofs stop:**
 
-- The rules about points hold for every call that returns, and those about plans for lists of up to 50 turns, counting any reversed ones. A longer list, or a point whose numbers pass 20,000 inches, is refused at run time by a panic.
-- The reversed turns are added to the list, and all of it is applied to the first plan. Turning the second plan's cells back would round them twice, and the program never does that.
-- They take it on trust that the whole-number arithmetic is real geometry, and they say nothing of what's drawn.
-- Nothing proves that the maker ever finishes, or that it can't panic while it furnishes a room.
+- "Every turn shows", "Order matters" and "A workshop" are checked on every room. The maker proposes rooms at random and discards those that fail, and what's proved is that none gets past the checks. Nothing proves that the maker ever finishes, or that it can't panic while it furnishes a room.
+- The rules about plans hold for lists of up to 50 turns, counting any reversed ones, and the page never needs more than 14. A longer list, or a point that's far off the plan, is refused by a panic.
+- A plan is always worked out from the first plan and a whole list of turns, so reversing adds to that list. Turning the second plan's cells back would round them twice, and the program never does that.
+- The proofs take it on trust that their whole-number arithmetic is real geometry.
 
 **Only tested:**
 
 - That the whole-number arithmetic agrees with sines and cosines.
 - That both canvases show the plans that the rules judge, in the passage as in the parlor. Four of the house's rooms are compared cell by cell, three of them with cards turned back too, and so are three Guest Rooms, allowing for the shadows, the night's tint and the lamps. That leaves out gears, the edges of shapes, cells under a peg or a marking, and one sliver beside a rim.
 - That cards which aren't the owner's turns are turned back last first and each the other way, and that the machines are then unlit.
-- That dragging a card or the marker leaves the others in order and on their sides, and that the page makes the check for a solved room after every change.
+- That dragging a card or the marker leaves the others in order and on their sides, and that the marker goes to the end whenever the room is solved. The step that sends it there is proved, but not that the page takes it after every change.
 - That the page draws the candlestick's angles, that a swivel starts, is smooth and comes to its end, and that the parlor isn't announced before then.
 - That the maker finds a room for a seed, and that the machines are behind the walls by day.
 - That an address always gives the same room. The tests pin the house's nine addresses and answers, and the color of every cell in those rooms and 64 commissioned ones.
@@ -100,7 +103,7 @@ Nothing checks what the sounds are like.
 
 It's all in site/src.
 
-- **rules/** has no page in it. Begin with geometry.stet, turntable.stet and puzzles.stet. attempts.stet has the player's cards and the marker. ideal.stet has the model that the geometry is proved against, and bounds.stet proves that the floor stays on the plan and its numbers stay small.
+- **rules/** has no page in it. Begin with geometry.stet, which keeps each point as four whole numbers, and then turntable.stet and puzzles.stet. attempts.stet has the player's cards and the marker. ideal.stet has the model that the geometry is proved against, and bounds.stet proves that the floor stays on the plan and its numbers stay small.
 - **making/** builds a room from a seed. The parlor is furnished as it stands by day. The workshop is fitted out as it stands after dark and then turned backward, which is why its machines are in pieces until the room is solved. maker.stet also sets a player's cards as a Guest Room.
 - **art/** has the furniture and the machines, as shapes that both the rules and **drawing/** read.
 - The files at the top hold the page's state, and **views/** has its markup.
