@@ -21,10 +21,6 @@ The house has nine rooms, of one to five turns. "New room" makes another of up t
 
 "From my cards", at the end of that menu, sets your own cards as a room for a friend.
 
-## A question for the owner
-
-Should a Guest Room be free of the rules that the maker's rooms keep? The brief has every turn make a visible difference, and later circles overlap so that order matters, and the hints rely on no circle being used twice. Nothing lifts those for a Guest Room, so cards that break one are refused, as two circles that lie apart are. Allowing more later would break no address.
-
 ## The rules
 
 A circle has its center on a peg and a radius of one to five feet, and lies within the plan. Its rim stays still. An angle is a whole number of 30° steps. The floor takes up to eight turntables.
