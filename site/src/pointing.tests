@@ -1,5 +1,9 @@
 import test_tabs { open_tab }
-import ./helpers { drag, hold, likeness, listed, night_plan, pixels, point_at, your_room }
+import ./helpers {
+  advice, click_times, drag, hold, likeness, lineup, listed, make_turn, night_plan, open_still,
+  pixels, point_at, turn_back, your_room,
+}
+import ./rules/samples { turn_at }
 
 with test_tabs
 
@@ -86,4 +90,60 @@ test "Undo in the middle of a drag drops the drag" {
   tab.press_in("Undo", "enter")
   tab.pointer_up()
   expect listed(tab) == [] and tab.is_enabled("Redo")
+}
+
+test "a drag from a peg beside the chosen turntable's rim cuts, whether or not it's chalked" {
+  set_time_limit(2m)
+  tab = open_still("/?turns=2&seed=5&cards=6733a64a")
+  tab.click("Work backward")
+  turn_back(tab, turn_at(10, 6, 4, 2))
+  if each(true, false) {
+    tab.click("Ring for a hint")
+    expect advice(tab).contains("chalked a circle for you, at F7, radius 3")
+  }
+
+  drag(tab, night_plan(), (6.0, 7.0), each((9.0, 7.0), (6.0, 4.0), (6.0, 10.0), (3.0, 7.0)))
+  expect listed(tab) == ["1 F7, radius 3 not turned", "2 J6, radius 4 turned back 60° clockwise"]
+  expect lineup(tab) == "| F7 J6" and likeness(tab) == "84% alike"
+  click_times(tab, "Turn counterclockwise", 3)
+  expect likeness(tab) == "100% alike"
+}
+
+test "a mouse or a finger traces a chalked circle from the chosen turntable's rim" {
+  set_time_limit(2m)
+  tab = open_still("/?turns=3&seed=6")
+  for turn in [turn_at(13, 6, 3, 4), turn_at(10, 3, 3, 3)] { make_turn(tab, turn) }
+  tab.click("Ring for a hint")
+  expect advice(tab).contains("chalked a circle for you, at G3, radius 2")
+  if each("mouse", "finger") == "mouse" {
+    drag(tab, your_room(), (7.0, 3.0), (7.0, 5.0))
+  } else {
+    tab.resize(390, 844)
+    (from, to) = (pixels(tab, your_room(), 7, 3), pixels(tab, your_room(), 7, 5))
+    tab.finger_down(your_room(), from.0, from.1)
+    tab.finger_move(your_room(), to.0, to.1)
+    tab.finger_up()
+  }
+
+  expect listed(tab) == [
+    "1 M6, radius 3 120° clockwise",
+    "2 J3, radius 3 90° clockwise",
+    "3 G3, radius 2 not turned",
+  ]
+  expect likeness(tab) == "93% alike"
+  click_times(tab, "Turn counterclockwise", 4)
+  expect likeness(tab) == "100% alike"
+}
+
+test "a circle that's not turned yet is turned from inside, but not from a chalked peg" {
+  (from, to, cards, score) = each(
+    ((7.0, 3.0), (10.0, 3.0), "1 G4, radius 3 not turned; 2 G3, radius 3 not turned", 85),
+    ((9.0, 4.0), (7.0, 6.0), "1 G4, radius 3 90° clockwise", 80),
+  )
+  tab = open_still()
+  drag(tab, your_room(), (7.0, 4.0), (10.0, 4.0))
+  tab.click("Ring for a hint")
+  expect advice(tab).contains("chalked a circle for you, at G3, radius 3")
+  drag(tab, your_room(), from, to)
+  expect listed(tab).join("; ") == cards and likeness(tab) == "{score}% alike"
 }
