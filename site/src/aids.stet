@@ -25,6 +25,8 @@ pub live hint = if @asked == @next_hint or @asked == due_hint(can_cut: true) {
   none
 }
 
+pub live chalked = if @hint is some(:cut(circle)) { some(circle) } else { none }
+
 fn due_hint(can_cut: Bool) -> Hint? {
   if game.is_solved { none } else { hints.next(game.room.puzzle.answer, game.turns, can_cut) }
 }

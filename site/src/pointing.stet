@@ -1,4 +1,5 @@
 // The mouse, pen or finger that's on one of the plans.
+import ./aids
 import ./game
 import ./rules/attempts { Attempt, Side }
 import ./rules/gestures { Drag, Grip, Spot, grip_at }
@@ -24,7 +25,7 @@ pub live preview = if @drag is some(drag) and not drag.is_tap {
 }
 
 // What a press would do where the pointer is, or what it's doing.
-pub live grip = @drag?.grip else @hover.map(((side, spot)) => grip_at(side, spot, game.attempt))
+pub live grip = @drag?.grip else @hover.map(((side, spot)) => grip_on(side, spot))
 
 pub live aimed_peg = if @grip == :cutting {
   (@drag?.from else @hover?.1)?.nearest_peg()
@@ -32,12 +33,14 @@ pub live aimed_peg = if @grip == :cutting {
   none
 }
 
+fn grip_on(side: Side, spot: Spot) -> Grip { grip_at(side, spot, game.attempt, aids.chalked) }
+
 pub fn begin(pointer: Int, side: Side, spot: Spot) {
   if game.is_solved { return }
   if @drag is not none and @press?.pointer != pointer { return }
   @press = Press {
     pointer,
-    drag: Drag { side, grip: grip_at(side, spot, game.attempt), from: spot, to: spot },
+    drag: Drag { side, grip: grip_on(side, spot), from: spot, to: spot },
     began_with: game.attempt,
   }
 }

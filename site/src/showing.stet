@@ -78,7 +78,7 @@ fn aim() -> List<Marking> {
 }
 
 fn chalk() -> List<Marking> {
-  if aids.hint is some(:cut(circle)) { [:chalk(circle)] } else { [] }
+  if aids.chalked is some(circle) { [:chalk(circle)] } else { [] }
 }
 
 // The room is only judged once a drag is over, so the marks would be wrong during one.

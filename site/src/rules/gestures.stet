@@ -38,21 +38,31 @@ pub fn handle_of(circle: Circle, steps: F64) -> Spot {
   Spot { x: F64(circle.column) + reach * angle.sin(), y: F64(circle.row) - reach * angle.cos() }
 }
 
+fn Spot.is_on_handle(self, turn: Turn) -> Bool {
+  @distance_to(handle_of(turn.circle, F64(turn.steps))) < handle_reach
+}
+
 // A grip holds a turn as it goes on the plan that was pressed.
 pub type Grip = cutting | turning(Turn) | moving(Turn)
 
 // Only the chosen turntable can be gripped, so that new circles can start inside the others. It has
 // no handle on the other plan.
-pub fn grip_at(side: Side, spot: Spot, attempt: Attempt) -> Grip {
+pub fn grip_at(side: Side, spot: Spot, attempt: Attempt, chalked: Circle?) -> Grip {
+  // Only its handle can spoil the angle of a card that has been turned.
+  claim if result is :turning(held) and held.steps != 0 { spot.is_on_handle(held) }
+
+  // Tracing the chalk turns nothing, unless the handle is in the way.
+  claim if result is :turning(held) and chalked is some(circle) {
+    spot.nearest_peg() != (circle.column, circle.row) or spot.is_on_handle(held)
+  }
+
   chosen = attempt.chosen_cut() else return :cutting
   if attempt.side_of(chosen) != side { return :cutting }
   turn = side.facing(chosen.turn)
   from_center = spot.distance_to(center_of(turn.circle))
   past_rim = from_center - F64(turn.circle.radius)
   if from_center < pin_reach { return :moving(turn) }
-  if spot.distance_to(handle_of(turn.circle, F64(turn.steps))) < handle_reach {
-    return :turning(turn)
-  }
+  if spot.is_on_handle(turn) { return :turning(turn) }
 
   // A circle that has just been cut is waiting to be turned, so any part of it will do.
   if past_rim.abs() < rim_reach or (turn.steps == 0 and past_rim < 0.0) { return :turning(turn) }
@@ -69,6 +79,11 @@ pub fn Drag.follow(edit self, spot: Spot) {
 // What the attempt becomes if the pointer is lifted now. A new circle goes on `working_side`,
 // whichever plan it's traced on.
 pub fn Drag.outcome(self, take attempt: Attempt, working_side: Side) -> Attempt {
+  // No card changes but the chosen one, and that only if it's gripped.
+  claim every cut in old attempt.cuts {
+    result.cuts.has(cut) or (@grip != :cutting and cut.id == old attempt.chosen)
+  }
+
   if @is_tap {
     if @grip == :cutting {
       tapped = cut_under(@from, attempt.cuts_on(@side)) else cut_under(@from, attempt.cuts)

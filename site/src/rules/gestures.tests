@@ -1,10 +1,70 @@
 import ./samples { turn_at }
 
-fn dragged(attempt: Attempt, from: (F64, F64), to: (F64, F64), side: Side = :yours) -> Attempt {
+fn dragged(
+  attempt: Attempt,
+  from: (F64, F64),
+  to: (F64, F64),
+  side: Side = :yours,
+  chalked: Circle? = none,
+) -> Attempt {
   start = Spot { x: from.0, y: from.1 }
-  var drag = Drag { side, grip: grip_at(side, start, attempt), from: start, to: start }
+  var drag = Drag { side, grip: grip_at(side, start, attempt, chalked), from: start, to: start }
   drag.follow(Spot { x: to.0, y: to.1 })
   drag.outcome(attempt, :yours)
+}
+
+type Effect = cuts | turns | moves
+
+// README.md's rule, for a press on the plan that shows the chosen turn. It works in inches.
+fn effect_of_press(x: Int, y: Int, shown: Turn, is_on_chalk: Bool) -> Effect {
+  (east, south) = (F64(x - shown.circle.column * 12), F64(y - shown.circle.row * 12))
+  (radius, angle) = (F64(shown.circle.radius * 12), F64(shown.steps * 30).to_radians())
+  if east.hypot(south) < 6.0 { return :moves }
+  if (east - radius * angle.sin()).hypot(south + radius * angle.cos()) < 9.6 { return :turns }
+  is_inside = east.hypot(south) < radius - 0.5
+  if shown.steps == 0 and is_inside and not is_on_chalk { :turns } else { :cuts }
+}
+
+// Drags from every peg of both plans, and from every four inches between them.
+test "wherever a drag starts, it does what README.md says, and changes no other card" (
+  other: Turn,
+  chosen: Turn,
+  chalked: Circle?,
+) {
+  (is_turned, turned_back) = (each(true, false), each(0, 1))
+  turn = Turn { ..chosen, steps: if is_turned { chosen.steps } else { 0 } }
+  attempt = Attempt.of([other, turn], turned_back: turned_back)
+  home = attempt.side_of(attempt.cuts[1])
+  shown = home.facing(turn)
+  center = center_of(turn.circle)
+  for side in Side.all {
+    for x in 8..=184 by 4 {
+      for y in 8..=124 by 4 {
+        from = (F64(x) / 12.0, F64(y) / 12.0)
+        (column, row) = ((x + 6) / 12, (y + 6) / 12)
+        is_on_chalk = chalked?.column == column and chalked?.row == row
+        effect = if side == home { effect_of_press(x, y, shown, is_on_chalk) } else { :cuts }
+        var wanted: List<Turn> = [other, turn]
+        to = match effect {
+          :cuts => {
+            wanted.insert(attempt.marker(), turn_at(column, row, 1, 0))
+            (F64(column + 1), F64(row))
+          }
+          :turns => {
+            wanted[1] = home.facing(Turn { ..shown, steps: (shown.steps + 3) % 12 })
+            (center.x - (from.1 - center.y), center.y + (from.0 - center.x))
+          }
+          :moves => {
+            elsewhere = if column == 8 { 9 } else { 8 }
+            wanted[1] = turn_at(elsewhere, 5, turn.circle.radius, turn.steps)
+            (F64(elsewhere), 5.0)
+          }
+        }
+
+        expect dragged(attempt, from, to, side: side, chalked: chalked).turns() == wanted
+      }
+    }
+  }
 }
 
 test "a circle snaps to a peg and a whole radius, and stops at the edge of the house" {
