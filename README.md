@@ -12,7 +12,7 @@ It's written in Stet, whose pages are experimental. It has only been tried in Ch
 ## How to play
 
 - **Cut:** press a peg on either plan, and drag outward.
-- **Turn:** drag the brass handle round. Drag the chosen turntable's number to move it.
+- **Turn:** drag the brass handle round. Drag the chosen turntable's number to move it. Any other drag cuts, even from its rim, but a circle that's not turned yet can also be turned from inside.
 - **Order:** turntables turn one after another, so drag their cards to change which goes first.
 - **Work backward:** switch it on, and each new circle is turned back on the plan for after dark, which uncovers the circles before it. "Earlier" and "Later" move the marker, where the two ends meet.
 - **If you're stuck,** ring for a hint or show the differences. There are buttons and keys for all of this too, and "How to play" lists the keys.
@@ -28,6 +28,11 @@ A circle has its center on a peg and a radius of one to five feet, and lies with
 The rules see a plan as the colors in the middles of its two-inch cells, so they can miss a sliver that's thinner than that, and they take a gear for a plain disc. A difference is *visible* if it covers a square foot in all, in colors whose red, green and blue differ by 100 or more in total.
 
 **Any turns that give the same picture solve the room.** So turns whose circles don't touch may be swapped, as the last two can in room VI.
+
+**A drag on a plan** turns the chosen turntable by its handle and moves it by its number. Any other drag cuts from the nearest peg, even from that turntable's rim.
+
+- A press is on the number within half a foot of its middle, and otherwise on the handle within 0.8 of a foot of its middle. That's so even at a chalked peg, so to cut there, trace it on the other plan.
+- The one exception is that a chosen circle that's not turned yet can be turned from anywhere inside it, unless the nearest peg is the chalked one. Half an inch on either side of the rim is the rim, and not the inside.
 
 **The marker** stands before, between or after the cards, and starts at the end. The plan for visitors shows the room after the cards before it. The plan for after dark shows the owner's plan with the cards past it turned back, last first and each the other way, and its machines are unlit while there are any. Turning back is exact. Moving the marker changes only what you see, since the score and the solving go by the whole list. In a solved room it stays at the end.
 
@@ -62,6 +67,7 @@ These are about the rules, which see a plan as its cells. What the page draws, s
 - **Turning back is exact.** If the cards past the marker are the owner's last turns, the plan for after dark is, cell for cell, the room that the owner's earlier turns make. If they're all of the owner's turns, it's the first plan. With the marker at the end, the two plans on show are the two that are judged.
 - **"Show differences"** finds just the cells whose colors differ between the two plans on show. That's proved while a card is past the marker. With the marker at the end, it's only tested.
 - **The marker:** "Earlier" and "Later" move it by one card, stop at the ends, and change no card or their order. A new circle goes right beside it, on the side that's asked for, and removing a card leaves the others on their sides. Past the marker, a Turn button or key works out a card's new angle the opposite way. Telling which side that card is on, and giving it the angle, are only tested.
+- **A drag on a plan** changes no card but the chosen one, and a drag that cuts changes none. Only a press on its handle takes hold to turn a card that's already turned, or any card from a chalked peg. How near a press has to be, that the drag then does turn, move or cut, and that the page says which peg is chalked are only tested.
 - **Every turn shows.** A room's two plans are visibly different, in just the sense above. Each of the owner's turns makes a visible difference when it's made, and so would leaving it out.
 - **Order matters.** The owner has as many turns as were asked for, and never uses a circle twice. Each circle after the first reaches more than a foot into an earlier one. If there are several turns, making them in the opposite order gives a visibly different plan, and doesn't solve the room. Other changes of order may still solve it.
 - **A workshop** is fitted out with at least one machine that isn't a lantern. That it's in view after dark is only tested, and a Guest Room's cards may leave it hidden or in pieces.

@@ -81,9 +81,6 @@ test "working backward, four hints solve a Guest Room" {
     (x, y) = (F64(back.circle.column), F64(back.circle.row))
     tab.click("Ring for a hint")
     expect advice(tab) == "The butler coughs. “I have chalked a circle for you, at {circle}.”"
-
-    // F7 is on the rim of J6, so a drag from there would turn that circle if it were still chosen.
-    tab.press("escape")
     drag(tab, night_plan(), (x, y), (x + F64(back.circle.radius), y))
     tab.click("Ring for a hint")
     expect advice(tab)

@@ -11,6 +11,10 @@ const pin_reach = 0.5
 const handle_reach = 0.8
 const rim_reach = 0.28
 
+// This much on either side of a rim is the rim itself, so that rounding doesn't decide whether a
+// peg that's on it is inside.
+const rim_line = 0.5 / 12.0
+
 // A place on the plan, in feet.
 pub data Spot { x: F64, y: F64 }
 
@@ -30,6 +34,11 @@ pub fn Spot.nearest_peg(self, margin: Int = 1) -> (Int, Int) {
 }
 
 fn center_of(circle: Circle) -> Spot { Spot { x: F64(circle.column), y: F64(circle.row) } }
+
+// It's negative inside the circle.
+fn Spot.past_rim_of(self, circle: Circle) -> F64 {
+  @distance_to(center_of(circle)) - F64(circle.radius)
+}
 
 // A turntable's handle starts at the top of its rim, and goes round with it.
 pub fn handle_of(circle: Circle, steps: F64) -> Spot {
@@ -59,13 +68,14 @@ pub fn grip_at(side: Side, spot: Spot, attempt: Attempt, chalked: Circle?) -> Gr
   chosen = attempt.chosen_cut() else return :cutting
   if attempt.side_of(chosen) != side { return :cutting }
   turn = side.facing(chosen.turn)
-  from_center = spot.distance_to(center_of(turn.circle))
-  past_rim = from_center - F64(turn.circle.radius)
-  if from_center < pin_reach { return :moving(turn) }
+  if spot.distance_to(center_of(turn.circle)) < pin_reach { return :moving(turn) }
   if spot.is_on_handle(turn) { return :turning(turn) }
+  if chalked is some(circle) and spot.nearest_peg() == (circle.column, circle.row) {
+    return :cutting
+  }
 
-  // A circle that has just been cut is waiting to be turned, so any part of it will do.
-  if past_rim.abs() < rim_reach or (turn.steps == 0 and past_rim < 0.0) { return :turning(turn) }
+  // A circle that has just been cut is waiting to be turned, so anywhere inside it will do.
+  if turn.steps == 0 and spot.past_rim_of(turn.circle) < -rim_line { return :turning(turn) }
   :cutting
 }
 
@@ -85,7 +95,7 @@ pub fn Drag.outcome(self, take attempt: Attempt, working_side: Side) -> Attempt 
   }
 
   if @is_tap {
-    if @grip == :cutting {
+    if @grip == :cutting and not @is_on_chosen(attempt) {
       tapped = cut_under(@from, attempt.cuts_on(@side)) else cut_under(@from, attempt.cuts)
       attempt.chosen = tapped?.id
     }
@@ -111,6 +121,13 @@ pub fn Drag.outcome(self, take attempt: Attempt, working_side: Side) -> Attempt 
   attempt
 }
 
+// A tap on the chosen turntable's rim, or inside one that's not turned yet, leaves it chosen.
+fn Drag.is_on_chosen(self, attempt: Attempt) -> Bool {
+  chosen = attempt.cuts_on(@side).first_where(cut => cut.id == attempt.chosen) else return false
+  past_rim = @from.past_rim_of(chosen.turn.circle)
+  past_rim.abs() < rim_reach or (chosen.turn.steps == 0 and past_rim < 0.0)
+}
+
 // How far past its nearest step the turn is being held, going by the way that it's made.
 pub fn Drag.slack(self) -> F64 {
   if @is_tap { return 0.0 }
@@ -134,8 +151,6 @@ fn Drag.new_circle(self) -> Circle? {
 // Of the turntables at a spot, the one whose center is nearest.
 fn cut_under(spot: Spot, cuts: [Cut]) -> Cut? {
   cuts
-    .filter(
-      cut => spot.distance_to(center_of(cut.turn.circle)) < F64(cut.turn.circle.radius) + rim_reach
-    )
+    .filter(cut => spot.past_rim_of(cut.turn.circle) < rim_reach)
     .min_by(cut => spot.distance_to(center_of(cut.turn.circle)).ordered_bits())
 }

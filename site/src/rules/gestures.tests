@@ -82,10 +82,17 @@ test "the inside of a turntable turns it only until it has been turned" {
     == [turn_at(5, 5, 3, 3), turn_at(4, 5, 2, 0)]
 }
 
-test "the rim turns by whole steps, even across due south" {
-  attempt = Attempt.of([turn_at(5, 5, 3, 1)])
-  expect dragged(attempt, (5.8, 7.9), (4.2, 7.9)).turns() == [turn_at(5, 5, 3, 2)]
-  expect dragged(attempt, (2.0, 5.0), (5.2, 9.0)).turns() == [turn_at(5, 5, 3, 10)]
+test "the handle turns by whole steps, even across due south" {
+  expect dragged(Attempt.of([turn_at(5, 5, 3, 6)]), (5.7, 7.9), (4.2, 7.9)).turns()
+    == [turn_at(5, 5, 3, 7)]
+  expect dragged(Attempt.of([turn_at(5, 5, 3, 9)]), (2.0, 5.0), (5.2, 9.0)).turns()
+    == [turn_at(5, 5, 3, 6)]
+}
+
+test "a peg on the rim cuts, though the press is a pixel inside a circle that's not turned yet" {
+  fresh = Attempt.of([turn_at(5, 5, 3, 0)])
+  expect dragged(fresh, (7.97, 5.0), (8.0, 7.0)).turns()
+    == [turn_at(5, 5, 3, 0), turn_at(8, 5, 2, 0)]
 }
 
 test "the pin moves a turntable, but not out of the house" {
@@ -97,6 +104,12 @@ test "a tap chooses the turntable whose center is nearest, or none" {
   attempt = Attempt.of([turn_at(5, 5, 3, 4), turn_at(8, 5, 3, 4)])
   expect dragged(attempt, (6.0, 5.0), (6.0, 5.1)).chosen == attempt.cuts[0].id
   expect dragged(attempt, (14.0, 9.0), (14.0, 9.0)) == Attempt { cuts: attempt.cuts }
+}
+
+test "a tap on the chosen turntable's rim, or inside one that's not turned, leaves it chosen" {
+  (steps, x) = each((4, 5.0), (0, 5.0), (0, 6.0))
+  attempt = Attempt.of([turn_at(5, 5, 3, 4), turn_at(8, 5, 3, steps)])
+  expect dragged(attempt, (x, 5.0), (x, 5.0), chalked: turn_at(6, 5, 2, 0).circle) == attempt
 }
 
 // Made as a quarter turn counterclockwise, it's turned back with its handle to the east.

@@ -21,7 +21,7 @@ pub view Help() {
           <li><b>"Cut. "</b>"Press a peg on either plan, and drag outward."</li>
           <li>
             <b>"Turn. "</b>
-            "Drag the brass handle round, in steps of 30°. Everything inside the circle turns, walls and all."
+            "Drag the brass handle round, in steps of 30°. Everything inside the circle turns, walls and all. Until it's turned, you can also drag from anywhere inside it but a chalked peg. Drag its number to move it. Any other drag cuts, even from its rim."
           </li>
           <li>
             <b>"Order. "</b>
