@@ -1,7 +1,7 @@
 import test_tabs { BrowserTab, css, wait }
 import ./helpers {
   advice, click_times, color_at, drag, is_unmarked, likeness, make_turn, night_plan, open_still,
-  press_all, put_tools_down, your_room,
+  press_all, put_tools_down, solve_first_room, your_room,
 }
 import ./house
 import ./making/maker
@@ -81,6 +81,33 @@ test "the chalk stays when the circle that's to be moved onto it fills the floor
   expect_hint(tab, "I have chalked a circle for you, at G3, radius 3.")
   tab.click("New circle")
   expect color_at(tab, night_plan(), 4, 3) == Color(0xc9f3ff)
+}
+
+test "Start over doesn't bring back the hint that solved the room, until the bell is rung" {
+  tab = open_still()
+  expect_hint(tab, "I have chalked a circle for you, at G3, radius 3.")
+  solve_first_room(tab)
+  expect likeness(tab) == "100% alike"
+  tab.click("Start over")
+  expect advice(tab)
+    == "Press a peg and drag outward to cut a circle. You can trace one on either plan."
+  expect likeness(tab) == "85% alike" and color_at(tab, night_plan(), 4, 3) != Color(0xc9f3ff)
+  expect_hint(tab, "I have chalked a circle for you, at G3, radius 3.")
+  expect color_at(tab, night_plan(), 4, 3) == Color(0xc9f3ff)
+}
+
+test "Undo brings a hint back before the room is solved, and not after" {
+  tab = open_still()
+  expect_hint(tab, "I have chalked a circle for you, at G3, radius 3.")
+  drag(tab, your_room(), (7.0, 3.0), (10.0, 3.0))
+  tab.click("Undo")
+  expect color_at(tab, night_plan(), 4, 3) == Color(0xc9f3ff)
+  tab.click("Redo")
+  expect_hint(tab, "The circle at G3, radius 3, should go half a turn.")
+  drag(tab, your_room(), (7.0, 0.0), (7.0, 6.0))
+  expect likeness(tab) == "100% alike"
+  tab.click("Undo")
+  expect advice(tab) == "Now turn it, by dragging the brass handle round on the plan for visitors."
 }
 
 fn follow_hint(tab: BrowserTab, keys: Str) {
