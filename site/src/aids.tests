@@ -1,7 +1,8 @@
+import json
 import test_tabs { BrowserTab, css, wait }
 import ./helpers {
-  advice, click_times, color_at, drag, is_unmarked, likeness, make_turn, night_plan, open_still,
-  press_all, put_tools_down, solve_first_room, your_room,
+  advice, click_times, color_at, drag, is_unmarked, likeness, listed, make_turn, night_plan,
+  open_still, press_all, put_tools_down, solve_first_room, your_room,
 }
 import ./house
 import ./making/maker
@@ -9,6 +10,7 @@ import ./rules/attempts { Attempt, most_cuts }
 import ./rules/colors { Color }
 import ./rules/plans { cell_count, middle_of }
 import ./rules/samples { turn_at }
+import ./rules/turntable { Turn }
 
 with test_tabs
 
@@ -108,6 +110,46 @@ test "Undo brings a hint back before the room is solved, and not after" {
   expect likeness(tab) == "100% alike"
   tab.click("Undo")
   expect advice(tab) == "Now turn it, by dragging the brass handle round on the plan for visitors."
+}
+
+// Sets room III's cards as another tab would, with the last of them chosen.
+fn play_in_another_tab(tab: BrowserTab, turns: [Turn]) {
+  tab.store(:local, "notebook", json.fill(`{"entries":{"2-5":{"turns":?}}}`, turns))
+}
+
+test "however a room is solved and then unsolved, no kind of hint shows until the bell is rung" {
+  set_time_limit(4m)
+  (first, last) = (turn_at(5, 3, 3, 4), turn_at(9, 3, 3, 10))
+  cases: List<(List<Turn>, Text, Text)> = [
+    ([first], "chalked a circle", "n right up up up q q"),
+    ([first, turn_at(9, 3, 3, 11)], "should go", "q"),
+    ([first, last, turn_at(8, 6, 3, 7)], "no need of", "x"),
+    ([last, first], "ought to be", "space left space"),
+  ]
+  (cards, hinted, solving_keys) = cases[each(0..cases.size)]
+  tab = open_still("/?turns=2&seed=5")
+  play_in_another_tab(tab, cards)
+  as_hinted = listed(tab)
+  for is_solved_here in [true, false] {
+    for is_undone_here in [true, false] {
+      expect not advice(tab).starts_with("The butler")
+      tab.click("Ring for a hint")
+      expect advice(tab).contains(hinted)
+      tab.focus("Move E3, radius 3")
+      if is_solved_here {
+        press_all(tab, solving_keys)
+      } else {
+        play_in_another_tab(tab, [first, last])
+      }
+
+      wait(1s)
+      expect likeness(tab) == "100% alike"
+      while listed(tab) != as_hinted {
+        if is_undone_here { tab.click("Undo") } else { play_in_another_tab(tab, cards) }
+        expect not advice(tab).starts_with("The butler")
+      }
+    }
+  }
 }
 
 fn follow_hint(tab: BrowserTab, keys: Str) {
