@@ -50,6 +50,8 @@ The rules see a plan as the colors in the middles of its two-inch cells, so they
 - It has its own saved game. "From my cards" always opens it with no cards, so if you've played that very room before, Undo brings those cards back. Its address opens it as you left it.
 - Its machines stay unlit and still on both plans, even once it's solved. "Commission another like it" gives a maker's room with as many turns as the owner has there.
 
+**A hint** shows whenever it fits the cards, so undoing what it asked for brings it back. But once the room is solved, no hint shows until the bell is rung again, whatever makes it unsolved.
+
 **A click too many does no harm.** Once a room is solved, the Turn, Size, Move and Remove buttons stay where they are and do nothing, so more clicks, taps or presses of Enter or Space neither leave the room nor change the turns. The way onward comes after them, and Tab goes straight to it. In a narrow window the candlestick takes the place of the cards, which go below.
 
 **"Just an innocent parlor"** is said only once the candlestick has undone every turn. **The pegs' letters and numbers** are in type of at least 10 pixels on any plan that's 272 pixels wide or more, as it is on a phone.
@@ -94,7 +96,7 @@ These are about the rules, which see a plan as its cells. What the page draws, s
 - That the maker finds a room for a seed, and that the machines are behind the walls by day.
 - That an address always gives the same room. The tests pin the house's nine addresses and answers, and the color of every cell in those rooms and 64 commissioned ones.
 - That "From my cards" takes the whole list, that the page writes and follows the address, and that each room's game is saved under its own name and changes no other. That a Guest Room's machines stay unlit, and that a refusal is in view and changes nothing.
-- That there's always a hint, that it stays until it's followed, and that following them leads to the owner's turns.
+- That there's always a hint, that it stays until it's followed, that following them leads to the owner's turns, and that none outlasts the solving of the room.
 - That more presses where a button solved the room do nothing. That's tried in four rooms and sixteen windows, two of the rooms with cards turned back.
 - That a damaged entry costs no other room anything.
 - Dragging, the keys, Undo, saving, several tabs, addresses, the wording of cards, hints and advice, the size of the pegs' type, and the layout in windows from 320 pixels up, where the marker's controls and both plans are in view at once.

@@ -31,8 +31,9 @@ fn due_hint(can_cut: Bool) -> Hint? {
   if game.is_solved { none } else { hints.next(game.room.puzzle.answer, game.turns, can_cut) }
 }
 
-task enter_room {
-  restart on game.room.recipe
+// A hint that outlasted the solving would give the answer away to the next player.
+task forget_hint {
+  restart on game.room.recipe, game.is_solved
 
   @asked = none
 }
