@@ -32,14 +32,14 @@ function line(from, to) {
   }));
 }
 
-async function dragWithoutScrolling(tab, [first, ...rest]) {
+async function dragWithPageStill(tab, [first, ...rest]) {
   const touch = (type, ...touchPoints) => tab.tell("Input.dispatchTouchEvent", { type, touchPoints });
-  const scrolled = () => tab.run(() => [visualViewport.pageLeft, visualViewport.pageTop]);
-  const before = await scrolled();
+  const pose = () => tab.run(() => [visualViewport.pageLeft, visualViewport.pageTop, document.body.offsetHeight]);
+  const before = await pose();
   await touch("touchStart", first);
   for (const point of rest) {
     await Promise.all([touch("touchMove", point), sleep(33)]);
-    assert.deepEqual(await scrolled(), before);
+    assert.deepEqual(await pose(), before);
   }
 
   await touch("touchEnd");
@@ -54,7 +54,7 @@ for (const [width, height] of phones) {
     await tab.cut("E3", 3, -120);
     assert.deepEqual([await tab.lineup(), await tab.score()], ["I3 | E3", 90]);
     const dots = await scrollToFoot(tab);
-    await dragWithoutScrolling(tab, line(dots[0], dots[2]));
+    await dragWithPageStill(tab, line(dots[0], dots[2]));
     assert.deepEqual([await tab.lineup(), await tab.score()], ["E3 I3 |", 100]);
   });
 
@@ -67,8 +67,43 @@ for (const [width, height] of phones) {
     await tab.cut("L4", 2, -150);
     assert.equal(await tab.lineup(), "F7 J6 E4 | L4");
     const dots = await scrollToFoot(tab);
-    await dragWithoutScrolling(tab, line(dots[2], dots[4]));
+    await dragWithPageStill(tab, line(dots[2], dots[4]));
     assert.deepEqual([await tab.lineup(), await tab.score()], ["F7 J6 | L4 E4", 47]);
     assert.equal((await tab.texts(".turn small"))[3], "turned back 30° counterclockwise");
+  });
+}
+
+// The same numbers on every run. Each is from 0 up to, and not including, `limit`.
+function dice(seed) {
+  return (limit) => (seed = (seed * 48271) % 2147483647) % limit;
+}
+
+const windows = [
+  [320, 568, 4], [360, 740, 7], [390, 844, 2], [412, 915, 8], [667, 375, 3], [740, 560, 6], [915, 412, 5],
+];
+
+for (const [width, height, cards] of windows) {
+  test(`at ${width} by ${height}, however a finger wanders, its row lands where it's let go`, async (t) => {
+    const below = dice(width);
+    const tab = await openLibrary(t, width, height);
+    for (const column of "BCDEFGHI".slice(0, cards)) await tab.cut(`${column}5`, 1, 30 * (below(11) - 5));
+    for (let drags = 0; drags < 5; drags++) {
+      await tab.press(". ".repeat(cards) + ", ".repeat(1 + below(cards - 1)).trim());
+      const dots = await scrollToFoot(tab);
+      const from = below(dots.length);
+      const to = (from + 1 + below(cards)) % dots.length;
+      const others = (await tab.lineup()).split(" ");
+      const [held] = others.splice(from, 1);
+
+      // It darts to and fro, so that the rows slide again before they've come to rest.
+      const darts = Array.from({ length: 6 }, () => ({ x: below(width), y: dots[below(dots.length)].y }));
+      await dragWithPageStill(tab, [dots[from], ...darts, dots[to]]);
+
+      // In a wide window the marker is narrower than a card, so the next place may be the nearest.
+      const places = width > 704 ? [to - 1, to, to + 1].filter((it) => it >= 0) : [to];
+      const lineups = places.map((place) => others.toSpliced(place, 0, held).join(" "));
+      const lineup = await tab.lineup();
+      assert.ok(lineups.includes(lineup), `${lineup} should be ${lineups.join(" or ")}`);
+    }
   });
 }
