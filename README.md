@@ -2,10 +2,11 @@
 
 The owner of a mysterious house gives you two plans of one room: a parlor for visitors, and a workshop for after dark. Cut turntables into the floor, and turn them until the first plan becomes the second. Then pull the candlestick, and the room swivels back and forth.
 
-    stet run --watch    # serves it at http://127.0.0.1:8080, and needs Node 22.15 or later
-    stet prove          # proves the claims
-    stet test           # runs the tests, and needs Chromium
-    stet release        # writes the site to site/dist
+    stet run --watch      # serves it at http://127.0.0.1:8080, and needs Node 22.15 or later
+    stet prove            # proves the claims
+    stet test             # runs the tests, and needs Chromium
+    stet test --scripts   # also runs test/, which drives the built site in Chromium
+    stet release          # writes the site to site/dist
 
 It's written in Stet, whose pages are experimental. It has only been tried in Chromium.
 
@@ -42,6 +43,8 @@ The rules see a plan as the colors in the middles of its two-inch cells, so they
 - "Show differences" marks, on the plan for visitors, where the two plans on show differ.
 - Each room saves its marker, and tabs keep it in step. A game that was saved without one has it at the end, and an entry whose marker lies outside its list is damaged.
 - Moving the marker isn't a step for Undo, but Undo and Redo put it back where it last stood with those cards. Moving a card across it is a step, in the tab where that's done, even if the order stays the same.
+
+**The page stays still while a card or the marker is dragged,** unless it's held at the window's edge, and it lands where it's let go. For that, all the rows of the list are equally tall.
 
 **A Guest Room** has the first plan of the room that it was made in, and the whole list of cards as the owner's turns, wherever the marker stood. One that's made in a Guest Room has that same first plan, and only the cards in the list.
 
@@ -92,6 +95,7 @@ These are about the rules, which see a plan as its cells. What the page draws, s
 - That both canvases show the plans that the rules judge, in the passage as in the parlor. Four of the house's rooms are compared cell by cell, three of them with cards turned back too, and so are three Guest Rooms, allowing for the shadows, the night's tint and the lamps. That leaves out gears, the edges of shapes, cells under a peg or a marking, and one sliver beside a rim.
 - That cards which aren't the owner's turns are turned back last first and each the other way, and that the machines are then unlit.
 - That dragging a card or the marker leaves the others in order and on their sides, and that the marker goes to the end whenever the room is solved. The step that sends it there is proved, but not that the page takes it after every change.
+- That the page stays still during such a drag, in Chromium's emulation of seven phones.
 - That the page draws the candlestick's angles, that a swivel starts, is smooth and comes to its end, and that the parlor isn't announced before then.
 - That the maker finds a room for a seed, and that the machines are behind the walls by day.
 - That an address always gives the same room. The tests pin the house's nine addresses and answers, and the color of every cell in those rooms and 64 commissioned ones.
@@ -105,7 +109,7 @@ Nothing checks what the sounds are like.
 
 ## The code
 
-It's all in site/src.
+It's all in site/src. The scripts in test/ are for what a page test can't set up, such as a phone. To run just one, `stet build`, and then start it with `SITE=site/tmp/site`.
 
 - **rules/** has no page in it. Begin with geometry.stet, which keeps each point as four whole numbers, and then turntable.stet and puzzles.stet. attempts.stet has the player's cards and the marker. ideal.stet has the model that the geometry is proved against, and bounds.stet proves that the floor stays on the plan and its numbers stay small.
 - **making/** builds a room from a seed. The parlor is furnished as it stands by day. The workshop is fitted out as it stands after dark and then turned backward, which is why its machines are in pieces until the room is solved. maker.stet also sets a player's cards as a Guest Room.

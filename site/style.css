@@ -227,6 +227,10 @@ html:has(.below.solved) { overflow-anchor: none }
   font-style: italic;
 }
 
+/* Rows that slide aside for a drag can swing out past the window's edge. A phone would make room for
+   them, which scrolls the page. The padding is for the focus rings. */
+.turns { margin-inline: -0.4rem; padding-inline: 0.4rem; overflow-x: clip }
+
 .turns li {
   gap: 0;
   padding: 0 0 0 0.1rem;
@@ -279,6 +283,17 @@ button.turn {
   }
 }
 
+/* The rows all have one height, so that moving one can't shift the places under the finger, or shorten
+   a page that's scrolled to its foot. A card that's turned back has a second line for its angle. */
+@media (width > 44rem) {
+  .turns li { min-height: calc(2.825rem + 2px) }
+  .turns:has(.back) li { min-height: calc(3.7rem + 2px) }
+}
+
+@media (max-width: 44rem) {
+  .turns { display: grid; grid-template-columns: repeat(2, minmax(0, 1fr)); grid-auto-rows: 1fr }
+}
+
 .controls {
   display: flex;
   flex-wrap: wrap;
@@ -317,7 +332,6 @@ dialog.help {
   .room-heading p, .guidance { font-size: 0.95rem }
   .below { grid-template-columns: 1fr; gap: 0.5rem }
   .bench { padding-inline: 0.5rem }
-  .turns li { flex: 0 0 calc(50% - 0.25rem); min-width: 0 }
   button.turn { flex: 1; min-width: 0; column-gap: 0.3rem; padding-inline: 0 0.2rem; font-size: 0.9rem }
   button.turn b { width: 1.2rem; line-height: 1.2rem }
   button.turn small { font-size: 0.7rem }
