@@ -119,6 +119,14 @@ class Tab {
     await this.settle();
   }
 
+  async click(label) {
+    await this.run(
+      (label) => [...document.querySelectorAll("button")].find((it) => it.textContent.trim() === label).click(),
+      label,
+    );
+    await this.settle();
+  }
+
   // Makes a card with the keys, as in `cut("E3", 3, 120)`. Clockwise is positive.
   async cut(peg, radius, degrees) {
     const times = (count, less, more) => Array(Math.abs(count)).fill(count < 0 ? less : more);
