@@ -28,13 +28,19 @@ function plans(tab) {
   }));
 }
 
-// Waits for a floor that's swinging round to stop.
+// Waits for a floor that's swinging round to stop, which is when five frames pass with no drawing.
 async function plansAtRest(tab) {
-  for (let last, now = await plans(tab); ; last = now, now = await plans(tab)) {
-    if (String(now) === String(last)) return now;
-    await sleep(300);
-    await tab.settle();
-  }
+  await tab.run(async () => {
+    const { drawImage } = CanvasRenderingContext2D.prototype;
+    let quietFrames = 0;
+    CanvasRenderingContext2D.prototype.drawImage = function (...values) {
+      quietFrames = 0;
+      drawImage.apply(this, values);
+    };
+    while (quietFrames++ < 5) await new Promise(requestAnimationFrame);
+    CanvasRenderingContext2D.prototype.drawImage = drawImage;
+  });
+  return plans(tab);
 }
 
 function assertSame(shown, wanted) {
@@ -57,10 +63,6 @@ test("each time the GPU process restarts, both plans come back, and the game goe
   await openLibrary(tab);
   await tab.cut("E3", 3, 120);
   const turned = await plansAtRest(tab);
-  await tab.cut("I3", 3, -60);
-  const solved = await plansAtRest(tab);
-  while ((await tab.lineup()) !== "E3 |") await tab.click("Undo");
-  assertSame(await plansAtRest(tab), turned);
 
   await restartGpu(tab);
   assertSame(await plans(tab), turned);
@@ -70,8 +72,64 @@ test("each time the GPU process restarts, both plans come back, and the game goe
   await tab.click("Redo");
   await tab.cut("I3", 3, -60);
   assert.equal(await tab.score(), 100);
-  assertSame(await plansAtRest(tab), solved);
+  const solved = await plansAtRest(tab);
 
   await restartGpu(tab);
   assertSame(await plans(tab), solved);
+
+  // A page that's loaded afresh shows what the solved room should have looked like.
+  await openLibrary(tab);
+  assertSame(await plansAtRest(tab), solved);
 });
+
+// It doesn't name the canvases, so it also covers any that a later version keeps a picture on.
+test("whichever canvases are wiped, in whatever order, the plans are as if none had been", async (t) => {
+  const tab = await openTab(t);
+  await tab.tell("Page.enable");
+  await tab.tell("Page.addScriptToEvaluateOnNewDocument", { source: `(${collectPens})()` });
+  await openLibrary(tab);
+  await tab.cut("E3", 3, 90);
+  await tab.press("b");
+  await tab.cut("I3", 3, 30);
+  await tab.press("h d e");
+  const moved = await plansAtRest(tab);
+  await tab.press("q");
+  const unmoved = await plansAtRest(tab);
+
+  const all = await tab.run(() => [...pens].map((_, index) => index));
+  assert.ok(all.length >= 2);
+  for (const wiped of [...all.map((index) => [index]), all, all.toReversed()]) {
+    await tab.run(wipeAndRestore, wiped);
+    await tab.settle();
+    assertSame(await plans(tab), unmoved);
+    await tab.press("e");
+    assertSame(await plansAtRest(tab), moved);
+    await tab.press("q");
+    assertSame(await plansAtRest(tab), unmoved);
+  }
+});
+
+function collectPens() {
+  window.pens = new Set();
+  const { getContext } = HTMLCanvasElement.prototype;
+  HTMLCanvasElement.prototype.getContext = function (...options) {
+    const pen = getContext.apply(this, options);
+    pens.add(pen);
+    return pen;
+  };
+}
+
+// A canvas comes back blank, whatever was drawn on it while it was lost.
+async function wipeAndRestore(indexes) {
+  const lost = indexes.map((index) => [...pens][index]);
+  for (const pen of lost) {
+    pen.reset();
+    pen.canvas.dispatchEvent(new Event("contextlost"));
+  }
+
+  for (const pen of lost) {
+    await new Promise(requestAnimationFrame);
+    pen.reset();
+    pen.canvas.dispatchEvent(new Event("contextrestored"));
+  }
+}
