@@ -44,6 +44,7 @@ fn share_floor(a: Circle, b: Circle) -> Bool {
 // Canvases that aren't on the page. They're large, so one easel serves for every room.
 pub type Easel {
   day: Pen,
+  day_spare: Pen,
   yours: Pen,
   owners: Pen,
   spare: Pen,
@@ -53,16 +54,34 @@ pub type Easel {
   turned_by: Map<Side, List<Swing>> = Map(),
 }
 
+// The first plan is painted once for each room, and off the GPU. A GPU that has just been reset can
+// take seconds over its many shadows.
 pub fn Easel.new() -> Easel {
-  Easel { day: new_sheet(), yours: new_sheet(), owners: new_sheet(), spare: new_sheet() }
+  Easel {
+    day: new_sheet(is_off_gpu: true),
+    day_spare: new_sheet(is_off_gpu: true),
+    yours: new_sheet(),
+    owners: new_sheet(),
+    spare: new_sheet(),
+  }
 }
 
-fn new_sheet() -> Pen {
+fn Easel.sheets(self) -> List<Pen> { [@day, @day_spare, @yours, @owners, @spare] }
+
+pub fn Easel.canvases(self) -> List<HTMLCanvasElement> { @sheets().map(sheet => sheet.canvas) }
+
+pub fn Easel.is_lost(self) -> Bool { @sheets().any(sheet => sheet.is_context_lost()) }
+
+// Has every picture painted afresh when it's next asked for.
+pub fn Easel.forget(edit self) { @recipe = none }
+
+fn new_sheet(is_off_gpu: Bool = false) -> Pen {
   canvas =
     document.create_element("canvas").as<HTMLCanvasElement>() else panic("that isn't a canvas")
   canvas.width = columns * pixels_per_foot
   canvas.height = rows * pixels_per_foot
-  canvas.get_context("2d") else panic("this browser can't draw on a canvas")
+  canvas.get_context("2d", will_read_frequently: is_off_gpu)
+    else panic("this browser can't draw on a canvas")
 }
 
 // The first plan is the workshop turned backward, with the parlor laid over it.
@@ -71,7 +90,7 @@ fn Easel.paint_day(self, room: Room) {
   @day.scale(pixels_per_inch, pixels_per_inch)
   draw_layer(@day, room.workshop)
   @day.restore()
-  for swing in swings(reversed(room.makers_turns)) { @turn(@day, swing) }
+  for swing in swings(reversed(room.makers_turns)) { turn(@day, swing, @day_spare) }
 
   @day.save()
   @day.scale(pixels_per_inch, pixels_per_inch)
@@ -101,20 +120,20 @@ pub fn Easel.picture(edit self, room: Room, side: Side, turns: [Swing]) -> HTMLC
 
 fn Easel.paint_turned(self, sheet: Pen, turns: [Swing]) {
   sheet.draw_image(@day.canvas, 0, 0)
-  for swing in summed(turns) { @turn(sheet, swing) }
+  for swing in summed(turns) { turn(sheet, swing, @spare) }
 }
 
-fn Easel.turn(self, sheet: Pen, swing: Swing) {
+fn turn(sheet: Pen, swing: Swing, spare: Pen) {
   (x, y) = (swing.circle.column * pixels_per_foot, swing.circle.row * pixels_per_foot)
   radius = swing.circle.radius * pixels_per_foot
   (left, top, size) = (x - radius, y - radius, 2 * radius)
-  @spare.draw_image(sheet.canvas, left, top, size, size, left, top, size, size)
+  spare.draw_image(sheet.canvas, left, top, size, size, left, top, size, size)
 
   sheet.save()
   trace_circle(sheet, F64(x), F64(y), F64(radius))
   sheet.clip()
   sheet.translate(x, y)
   sheet.rotate(radians(swing.steps))
-  sheet.draw_image(@spare.canvas, left, top, size, size, -radius, -radius, size, size)
+  sheet.draw_image(spare.canvas, left, top, size, size, -radius, -radius, size, size)
   sheet.restore()
 }
