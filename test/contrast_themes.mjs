@@ -10,12 +10,11 @@ const forShapes = 3;
 
 async function openInTheme(test, theme) {
   const tab = await openTab(test);
-  await tab.tell("Emulation.setDeviceMetricsOverride", { width: 1280, height: 800, deviceScaleFactor: 2, mobile: false });
+  await tab.tell("Emulation.setDeviceMetricsOverride", { width: 1280, height: 900, deviceScaleFactor: 2, mobile: false });
   await tab.tell("Emulation.setEmulatedMedia", {
     features: [
       { name: "forced-colors", value: "active" },
       { name: "prefers-color-scheme", value: theme },
-      { name: "prefers-reduced-motion", value: "reduce" },
     ],
   });
   await tab.visit("/?turns=1&seed=0");
@@ -54,7 +53,7 @@ function markingsIn(selector) {
         range.selectNode(node);
         for (const { x, y, width, height } of range.getClientRects()) {
           // The top and bottom of a line's box may lie outside a small button or a number's disc.
-          found.push({ name: node.data.trim(), isText: true, x, y: y + height / 4, width, height: height / 2 });
+          found.push({ name: node.data.trim(), isText: true, x, y: y + height * 0.25, width, height: height * 0.6 });
         }
       } else if (node instanceof Element && node.matches("svg, .turns [aria-label^=Move]")) {
         const { x, y, width, height } = node.getBoundingClientRect();
@@ -94,6 +93,16 @@ async function lookOf(tab, selector) {
   return (await photograph(tab, await tab.boxes(selector)))[0];
 }
 
+// Moves the mouse onto the first match, and perhaps clicks.
+async function point(tab, selector, ...clicks) {
+  const [box] = await tab.boxes(selector);
+  const spot = { x: box.x + box.width / 2, y: box.y + box.height / 2 };
+  await tab.tell("Input.dispatchMouseEvent", { type: "mouseMoved", ...spot });
+  for (const type of clicks) await tab.tell("Input.dispatchMouseEvent", { type, ...spot, button: "left", clickCount: 1 });
+}
+
+const click = (tab, selector) => point(tab, selector, "mousePressed", "mouseReleased");
+
 for (const theme of ["light", "dark"]) {
   test(`in the ${theme} theme, the chosen card can be read, and room I is seen to be solved`, async (t) => {
     const tab = await openInTheme(t, theme);
@@ -108,5 +117,66 @@ for (const theme of ["light", "dark"]) {
     assert.deepEqual(await tab.texts(".turn[aria-pressed=true]"), ["2 H6, radius 3 not turned"]);
     await assertLegible(tab, ".turns, .aids [aria-pressed=true]");
     assertAllDiffer({ unsolved, solved: await lookOf(tab, ".rooms a:first-child") });
+  });
+
+  test(`in the ${theme} theme, every word, icon and set of dots can be read, whatever the state`, async (t) => {
+    const tab = await openInTheme(t, theme);
+    const everything = ".masthead, main";
+    await assertLegible(tab, everything);
+    await click(tab, "[aria-label='New room']");
+    await assertLegible(tab, "[role=menu]");
+    await click(tab, "[role=menuitem]:last-child");
+    await assertLegible(tab, ".toast");
+    await tab.click("OK");
+    await click(tab, "[aria-label='How to play']");
+    await assertLegible(tab, "dialog");
+
+    // The cards are chosen and not, on both sides of the marker.
+    await tab.visit("/?turns=1&seed=0");
+    await tab.press("n e n b n n q h d");
+    await assertLegible(tab, everything);
+    await tab.press("c c");
+    for (const hovered of [".turn[aria-pressed=true]", ".turn.back", "[aria-label^='Move H6']", ".aids [aria-pressed]"]) {
+      await point(tab, hovered);
+      await assertLegible(tab, ".bench");
+    }
+
+    await click(tab, "[aria-label^='Move H6']");
+    await assertLegible(tab, ".turns");
+
+    await tab.visit("/?turns=1&seed=0");
+    await tab.click("Start over");
+    await tab.cut("G3", 3, 180);
+    await assertLegible(tab, everything);
+    await click(tab, ".rooms a:nth-child(3)");
+    await tab.press("d d");
+    await assertLegible(tab, everything);
+  });
+
+  test(`in the ${theme} theme, each state of a link, a card or a switch has its own look`, async (t) => {
+    const tab = await openInTheme(t, theme);
+    const link = () => lookOf(tab, ".rooms a:first-child");
+    const links = { here: await link() };
+    await tab.visit("/?turns=2&seed=5");
+    links.elsewhere = await link();
+    await tab.visit("/?turns=1&seed=0");
+    await tab.cut("G3", 3, 180);
+    links["solved here"] = await link();
+    await tab.visit("/?turns=2&seed=5");
+    links["solved elsewhere"] = await link();
+    assertAllDiffer(links);
+
+    for (const [selector, setUp, keys] of [
+      [".turn", "n", "Escape"],
+      [".turn.back", "n ,", "Escape"],
+      [".aids [aria-pressed]", "n", "d"],
+      [".marker-controls label", "n", "b"],
+    ]) {
+      await tab.press(setUp);
+      const before = await lookOf(tab, selector);
+      await tab.press(keys);
+      assertAllDiffer({ [selector]: before, [`it does after ${keys}`]: await lookOf(tab, selector) });
+      await tab.click("Start over");
+    }
   });
 }
