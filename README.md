@@ -59,6 +59,8 @@ The rules see a plan as the colors in the middles of its two-inch cells, so they
 
 **"Just an innocent parlor"** is said only once the candlestick has undone every turn. **The pegs' letters and numbers** are in type of at least 10 pixels on any plan that's 272 pixels wide or more, as it is on a phone.
 
+**In a high-contrast theme,** the chosen card, the room that you're in and "Show differences" while it's on are filled with the theme's highlight, and a solved room's link has a tick. The plans keep their own colors.
+
 **If the browser resets its graphics,** both plans come back by themselves, and the cards, the marker and Undo's steps stay.
 
 **Each room's saved game stands alone.** A room whose entry in the notebook can't be read starts afresh, with no turns and no solved mark, and every other room keeps both. If the notebook is so damaged that its rooms can't be told apart, as when it's no longer JSON, they all start afresh. A browser that's killed may lose its last minute of saves.
@@ -105,6 +107,7 @@ These are about the rules, which see a plan as its cells. What the page draws, s
 - That "From my cards" takes the whole list, that the page writes and follows the address, and that each room's game is saved under its own name and changes no other. That a Guest Room's machines stay unlit, and that a refusal is in view and changes nothing.
 - That there's always a hint, that it stays until it's followed, that following them leads to the owner's turns, and that none outlasts the solving of the room.
 - That more presses where a button solved the room do nothing. That's tried in four rooms and sixteen windows, two of the rooms with cards turned back.
+- That every word, icon and set of dots has the contrast that WCAG asks for in Chromium's light and dark forced colors, and that those states can be told apart there.
 - That a damaged entry costs no other room anything.
 - Dragging, the keys, Undo, saving, several tabs, addresses, the wording of cards, hints and advice, the size of the pegs' type, and the layout in windows from 320 pixels up, where the marker's controls and both plans are in view at once.
 
@@ -112,7 +115,7 @@ Nothing checks what the sounds are like.
 
 ## The code
 
-It's all in site/src. The scripts in test/ are for what a page test can't set up, such as a phone. To run just one, `stet build`, and then start it with `SITE=site/tmp/site`.
+It's all in site/src. The scripts in test/ are for what a page test can't set up, which is a phone, a reset of the graphics or a high-contrast theme. To run just one, `stet build`, and then start it with `SITE=site/tmp/site`.
 
 - **rules/** has no page in it. Begin with geometry.stet, which keeps each point as four whole numbers, and then turntable.stet and puzzles.stet. attempts.stet has the player's cards and the marker. ideal.stet has the model that the geometry is proved against, and bounds.stet proves that the floor stays on the plan and its numbers stay small.
 - **making/** builds a room from a seed. The parlor is furnished as it stands by day. The workshop is fitted out as it stands after dark and then turned backward, which is why its machines are in pieces until the room is solved. maker.stet also sets a player's cards as a Guest Room.

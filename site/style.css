@@ -360,3 +360,36 @@ dialog.help {
   /* The plan that's being worked on goes next to its controls. */
   .plans figure:first-child { order: 1 }
 }
+
+/* A high-contrast theme replaces most colors, but leaves them to the page on the dots, and on
+   whatever is pressed or current. So those take the theme's own, in each of their states. */
+@media (forced-colors: active) {
+  .turns button, .aids [aria-pressed] { color: CanvasText; outline-color: CanvasText }
+  .rooms a, .rooms a.solved { background: Canvas; color: LinkText; outline-color: CanvasText }
+
+  .turns button[aria-pressed="true"], .aids [aria-pressed="true"], .rooms a[aria-current] {
+    border-color: CanvasText;
+    background-color: Highlight;
+    box-shadow: none;
+    color: HighlightText;
+  }
+
+  button.turn { border: none }
+  button.turn b, button.turn small { background: none; color: inherit }
+  button:disabled, button[aria-disabled="true"] { border-color: GrayText; color: GrayText; opacity: 1 }
+
+  /* The theme puts out a solved room's light, so it has a tick. */
+  .rooms a { position: relative; padding-top: 0.7rem; line-height: 1.4rem }
+
+  .rooms a.solved::before {
+    content: "";
+    position: absolute;
+    top: 0.1rem;
+    left: calc(50% - 0.2rem);
+    width: 0.4rem;
+    height: 0.7rem;
+    border: solid;
+    border-width: 0 3px 3px 0;
+    rotate: 45deg;
+  }
+}
