@@ -308,7 +308,7 @@ dialog.help {
   display: flex;
   flex-flow: row wrap;
   gap: 2.5rem;
-  width: min(52rem, 100% - 1.5rem);
+  width: min(58rem, 100% - 1.5rem);
   max-width: none;
   border: 3px double var(--old-brass);
   background: var(--panel);
