@@ -97,7 +97,7 @@ These are about the rules, which see a plan as its cells. What the page draws, s
 
 - That the whole-number arithmetic agrees with sines and cosines.
 - That both canvases show the plans that the rules judge, in the passage as in the parlor. Four of the house's rooms are compared cell by cell, three of them with cards turned back too, and so are three Guest Rooms, allowing for the shadows, the night's tint and the lamps. That leaves out gears, the edges of shapes, cells under a peg or a marking, and one sliver beside a rim.
-- That both plans come back as they were after a restart of Chromium's GPU process, or after any canvas is wiped. How soon is only timed by hand: about 0.6 seconds, on a GPU that's emulated in software.
+- That both plans come back as they were after a restart of Chromium's GPU process, or after any canvas is wiped. How soon is only timed by hand: 0.6 seconds with one card and 0.9 with eight, on a GPU that's emulated in software.
 - That cards which aren't the owner's turns are turned back last first and each the other way, and that the machines are then unlit.
 - That dragging a card or the marker leaves the others in order and on their sides, and that the marker goes to the end whenever the room is solved. The step that sends it there is proved, but not that the page takes it after every change.
 - That the page stays still during such a drag, in Chromium's emulation of seven phones.
