@@ -53,7 +53,7 @@ The rules see a plan as the colors in the middles of its two-inch cells, so they
 - It has its own saved game. "From my cards" always opens it with no cards, so if you've played that very room before, Undo brings those cards back. Its address opens it as you left it.
 - Its machines stay unlit and still on both plans, even once it's solved. "Commission another like it" gives a maker's room with as many turns as the owner has there.
 
-**A hint** shows whenever it fits the cards, so undoing what it asked for brings it back. But once the room is solved, no hint shows until the bell is rung again, whatever makes it unsolved.
+**The last hint that was rung for** shows whenever it fits the cards, so undoing what it asked for brings it back. But once the room is solved, no hint shows until the bell is rung again, whatever makes it unsolved.
 
 **A click too many does no harm.** Once a room is solved, the Turn, Size, Move and Remove buttons stay where they are and do nothing, so more clicks, taps or presses of Enter or Space neither leave the room nor change the turns. The way onward comes after them, and Tab goes straight to it. In a narrow window the candlestick takes the place of the cards, which go below.
 

@@ -57,6 +57,10 @@ pub type Grip = cutting | turning(Turn) | moving(Turn)
 // Only the chosen turntable can be gripped, so that new circles can start inside the others. It has
 // no handle on the other plan.
 pub fn grip_at(side: Side, spot: Spot, attempt: Attempt, chalked: Circle?) -> Grip {
+  claim if result is :turning(held) {
+    attempt.chosen_cut() is some(cut) and held == side.facing(cut.turn)
+  }
+
   // Only its handle can spoil the angle of a card that has been turned.
   claim if result is :turning(held) and held.steps != 0 { spot.is_on_handle(held) }
 
