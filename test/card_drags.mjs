@@ -4,7 +4,7 @@
 import assert from "node:assert/strict";
 import { suite, test } from "node:test";
 import { setTimeout as sleep } from "node:timers/promises";
-import { openTab } from "./lib/chromium.mjs";
+import { library, openTab } from "./lib/chromium.mjs";
 
 const phones = [[390, 844], [360, 740], [412, 915]];
 
@@ -12,7 +12,7 @@ async function openLibrary(test, width, height) {
   const tab = await openTab(test);
   await tab.tell("Emulation.setDeviceMetricsOverride", { width, height, deviceScaleFactor: 1, mobile: true });
   await tab.tell("Emulation.setTouchEmulationEnabled", { enabled: true });
-  await tab.visit("/?turns=2&seed=5");
+  await tab.visit(library);
   return tab;
 }
 

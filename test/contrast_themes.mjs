@@ -2,7 +2,7 @@
 // A high-contrast theme forces its own colors on a page. These tests go by the pixels on the screen.
 import assert from "node:assert/strict";
 import { test } from "node:test";
-import { openTab } from "./lib/chromium.mjs";
+import { library, openTab } from "./lib/chromium.mjs";
 
 // WCAG's least contrasts.
 const forText = 4.5;
@@ -106,11 +106,11 @@ const click = (tab, selector) => point(tab, selector, "mousePressed", "mouseRele
 for (const theme of ["light", "dark"]) {
   test(`in the ${theme} theme, the chosen card can be read, and room I is seen to be solved`, async (t) => {
     const tab = await openInTheme(t, theme);
-    await tab.visit("/?turns=2&seed=5");
+    await tab.visit(library);
     const unsolved = await lookOf(tab, ".rooms a:first-child");
     await tab.visit("/?turns=1&seed=0");
     await tab.cut("G3", 3, 180);
-    await tab.visit("/?turns=2&seed=5");
+    await tab.visit(library);
     await tab.cut("F7", 3, 90);
     await tab.click("New circle");
     await tab.click("Show differences");
@@ -157,12 +157,12 @@ for (const theme of ["light", "dark"]) {
     const tab = await openInTheme(t, theme);
     const link = () => lookOf(tab, ".rooms a:first-child");
     const links = { here: await link() };
-    await tab.visit("/?turns=2&seed=5");
+    await tab.visit(library);
     links.elsewhere = await link();
     await tab.visit("/?turns=1&seed=0");
     await tab.cut("G3", 3, 180);
     links["solved here"] = await link();
-    await tab.visit("/?turns=2&seed=5");
+    await tab.visit(library);
     links["solved elsewhere"] = await link();
     assertAllDiffer(links);
 

@@ -3,7 +3,7 @@
 import assert from "node:assert/strict";
 import { test } from "node:test";
 import { setTimeout as sleep } from "node:timers/promises";
-import { openTab } from "./lib/chromium.mjs";
+import { library, openTab } from "./lib/chromium.mjs";
 
 const canvasesOnGpu = [
   "--enable-gpu",
@@ -16,7 +16,7 @@ const canvasesOnGpu = [
 // The machines stand still for those who ask for less motion, so the pictures can be compared.
 async function openLibrary(tab) {
   await tab.tell("Emulation.setEmulatedMedia", { features: [{ name: "prefers-reduced-motion", value: "reduce" }] });
-  await tab.visit("/?turns=2&seed=5");
+  await tab.visit(library);
 }
 
 // Both plans' pixels. They're read from a copy, since reading a canvas can take it off the GPU.

@@ -1,8 +1,8 @@
 import json
 import test_tabs { BrowserTab, css, wait }
 import ./helpers {
-  advice, click_times, color_at, drag, is_unmarked, likeness, listed, make_turn, night_plan,
-  open_still, press_all, put_tools_down, solve_first_room, your_room,
+  advice, click_times, color_at, drag, is_unmarked, library, likeness, listed, make_turn,
+  night_plan, open_still, press_all, put_tools_down, solve_first_room, your_room,
 }
 import ./house
 import ./making/maker
@@ -21,7 +21,7 @@ fn expect_hint(tab: BrowserTab, words: Str) {
 }
 
 test "the butler's hints, one at a time, solve a room" {
-  tab = open_still("/?turns=2&seed=5")
+  tab = open_still(library)
   make_turn(tab, turn_at(13, 9, 1, 2))
   expect_hint(tab, "I have chalked a circle for you, at I3, radius 3.")
   expect color_at(tab, your_room(), 9, 6) == Color(0xc9f3ff)
@@ -62,7 +62,7 @@ test "working backward, ten hints solve room IX, and none is about order" {
 }
 
 test "a hint of an angle goes by the side that its card is on, and not by the switch" {
-  tab = open_still("/?turns=2&seed=5")
+  tab = open_still(library)
   forward = "The butler coughs. “The circle at I3, radius 3, should go 60° counterclockwise.”"
   back = "The butler coughs. “The circle at I3, radius 3, should be turned back 60° clockwise.”"
   press_all(tab, "n right up up up h b")
@@ -127,7 +127,7 @@ test "however a room is solved and then unsolved, no kind of hint shows until th
     ([last, first], "ought to be", "space left space"),
   ]
   (cards, hinted, solving_keys) = cases[each(0..cases.size)]
-  tab = open_still("/?turns=2&seed=5")
+  tab = open_still(library)
   play_in_another_tab(tab, cards)
   as_hinted = listed(tab)
   for is_solved_here in [true, false] {

@@ -1,7 +1,7 @@
 import test_tabs { BrowserTab, open_tab, wait }
 import ./helpers {
-  advice, color_at, drag, listed, make_turn, night_plan, open_still, solve_first_room, survey,
-  your_room,
+  advice, color_at, drag, library, listed, make_turn, night_plan, open_still, solve_first_room,
+  survey, your_room,
 }
 import ./making/maker { Recipe }
 import ./rules/colors { Color }
@@ -71,7 +71,7 @@ test "the machines move once the room is solved" {
 }
 
 test "turns other than the owner's can give the same picture" {
-  tab = open_still("/?turns=2&seed=5")
+  tab = open_still(library)
   for turn in [turn_at(5, 3, 3, 4), turn_at(9, 3, 3, 6), turn_at(9, 3, 3, 4)] {
     make_turn(tab, turn)
   }
@@ -83,7 +83,7 @@ test "turns other than the owner's can give the same picture" {
 }
 
 test "the candlestick undoes the last turn first" {
-  tab = open_still("/?turns=2&seed=5")
+  tab = open_still(library)
   for turn in [turn_at(5, 3, 3, 4), turn_at(9, 3, 3, 10)] { make_turn(tab, turn) }
   wait(2s)
 
@@ -96,7 +96,7 @@ test "the candlestick undoes the last turn first" {
 }
 
 test "the room isn't called an innocent parlor until its last turn is undone" {
-  tab = open_still("/?turns=2&seed=5")
+  tab = open_still(library)
   parlor = survey(tab, your_room())
   for turn in [turn_at(5, 3, 3, 4), turn_at(9, 3, 3, 10)] { make_turn(tab, turn) }
   wait(2s)

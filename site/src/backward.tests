@@ -1,8 +1,8 @@
 // Working backward from the plan for after dark.
 import test_tabs { css, wait }
 import ./helpers {
-  advice, click_times, drag, likeness, lineup, listed, make_turn, night_plan, open_still, press_all,
-  survey, survey_at_rest, tallies, turn_back, your_room,
+  advice, click_times, drag, library, likeness, lineup, listed, make_turn, night_plan, open_still,
+  press_all, survey, survey_at_rest, tallies, turn_back, your_room,
 }
 import ./rules/samples { turn_at }
 
@@ -12,7 +12,7 @@ const switch = "Work backward"
 
 test "the buttons, the keys and the handle all turn the owner's last circle back" {
   set_time_limit(2m)
-  tab = open_still("/?turns=2&seed=5")
+  tab = open_still(library)
   first_plan = survey(tab, your_room())
   expect likeness(tab) == "72% alike" and not tab.is_checked(switch)
   tab.click(switch)
@@ -30,7 +30,7 @@ test "the buttons, the keys and the handle all turn the owner's last circle back
 }
 
 test "a room that's solved backward reads forward, and Undo turns it back again" {
-  tab = open_still("/?turns=2&seed=5")
+  tab = open_still(library)
   (parlor, workshop) = (survey(tab, your_room()), survey(tab, night_plan()))
   tab.press("b")
   turn_back(tab, turn_at(9, 3, 3, 2))
@@ -69,7 +69,7 @@ test "working from both ends, the last circle is found in the middle" {
 }
 
 test "the floor takes eight turntables in all, whichever side they're on" {
-  tab = open_still("/?turns=2&seed=5")
+  tab = open_still(library)
   tab.click(switch)
   for button in ["New circle", "Turn clockwise", "New circle", "Turn counterclockwise"] {
     tab.click(button)
@@ -123,7 +123,7 @@ test "the help explains working backward, and lists its keys" {
 }
 
 test "two cards that cancel out leave the owner's plan exactly as it was drawn" {
-  tab = open_still("/?turns=2&seed=5")
+  tab = open_still(library)
   press_all(tab, "b n n")
   as_drawn = survey_at_rest(tab, night_plan())
   press_all(tab, "c q")

@@ -1,8 +1,8 @@
 import random
 import test_tabs { BrowserTab, css, open_blank_tab, open_tab, role, wait }
 import ./helpers {
-  likeness, lineup, listed, make_turn, night_plan, open_still, room_name, solve_first_room, survey,
-  your_room,
+  library, likeness, lineup, listed, make_turn, night_plan, open_still, room_name, solve_first_room,
+  survey, your_room,
 }
 import ./rules/samples { turn_at }
 
@@ -25,7 +25,7 @@ test "the whole house can be solved with the mouse" {
 }
 
 test "the right turns in the wrong order don't solve a room until they're put in order" {
-  tab = open_still("/?turns=2&seed=5")
+  tab = open_still(library)
   parlor = survey(tab, your_room())
   make_turn(tab, turn_at(9, 3, 3, 10))
   make_turn(tab, turn_at(5, 3, 3, 4))
@@ -74,7 +74,7 @@ test "a return visit opens the first unsolved room, and starting over doesn't un
 }
 
 test "two tabs in different rooms keep each other's work" {
-  (first, second) = (open_tab("/"), open_tab("/?turns=2&seed=5"))
+  (first, second) = (open_tab("/"), open_tab(library))
   first.click("New circle")
   second.click("New circle")
   second.click("Move left")
@@ -113,7 +113,7 @@ test "Undo brings back a solved room that another tab has started over" {
 }
 
 test "turns that can't be saved stay on the floor, whatever another tab saves" {
-  (first, second) = (open_still(), open_still("/?turns=2&seed=5"))
+  (first, second) = (open_still(), open_still(library))
   first.click("New circle")
   first.set_storage_full(true)
   first.click("Make smaller")

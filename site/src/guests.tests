@@ -1,8 +1,8 @@
 // Guest Rooms, as their addresses open them and as "From my cards" makes them.
 import test_tabs { BrowserTab, css, open_tab, role, wait }
 import ./helpers {
-  advice, click_times, drag, likeness, lineup, listed, make_turn, night_plan, open_still, press_all,
-  room_name, solve_first_room, survey, survey_at_rest, your_room,
+  advice, click_times, drag, guest_room, library, likeness, lineup, listed, make_turn, night_plan,
+  open_still, press_all, room_name, solve_first_room, survey, survey_at_rest, your_room,
 }
 import ./rules/colors { Color }
 import ./rules/samples { turn_at }
@@ -10,8 +10,6 @@ import ./rules/turntable { Turn }
 
 with test_tabs
 
-const library = "/?turns=2&seed=5"
-const guest_room = "/?turns=2&seed=5&cards=6733a64a"
 const library_turns: List<Turn> = [turn_at(5, 3, 3, 4), turn_at(9, 3, 3, 10)]
 const two_cards: List<Turn> = [turn_at(6, 7, 3, 3), turn_at(10, 6, 4, 10)]
 

@@ -3,6 +3,10 @@ import test_tabs { BrowserTab, css, open_blank_tab, role, wait }
 import ./rules/colors { Color }
 import ./rules/turntable { Turn }
 
+// Room III, and a Guest Room on its first plan.
+pub const library = "/?turns=2&seed=5"
+pub const guest_room = "{library}&cards=6733a64a"
+
 pub fn your_room() -> Text { role(:img, "Your room") }
 
 pub fn night_plan() -> Text { role(:img, "The plan for after dark") }
@@ -106,9 +110,12 @@ pub fn turn_back(tab: BrowserTab, turn: Turn) {
   drag(tab, night_plan(), (x, y - radius), (x + radius * angle.sin(), y - radius * angle.cos()))
 }
 
+pub type Pointer = mouse | finger
+
 // The machines stand still for those who ask for less motion, so the pictures can be compared.
-pub fn open_still(address: Str = "/") -> BrowserTab {
+pub fn open_still(address: Str = "/", pointer: Pointer = :mouse) -> BrowserTab {
   tab = open_blank_tab()
+  if pointer == :finger { tab.add_touch_screen() }
   tab.set_reduced_motion(true)
   tab.visit(address)
   tab.set_frame_rate(10)

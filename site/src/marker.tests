@@ -1,8 +1,8 @@
 // The marker, and the cards on either side of it.
 import test_tabs { BrowserTab, css, wait }
 import ./helpers {
-  click_times, likeness, lineup, listed, make_turn, night_plan, open_still, press_all, survey,
-  survey_at_rest, tallies, your_room,
+  click_times, library, likeness, lineup, listed, make_turn, night_plan, open_still, press_all,
+  survey, survey_at_rest, tallies, your_room,
 }
 import ./rules/samples { turn_at }
 
@@ -87,7 +87,7 @@ test "moving the marker isn't a step, but Undo and Redo put it back where it sto
 }
 
 test "in a solved room, nothing takes the marker from the end" {
-  tab = open_still("/?turns=2&seed=5")
+  tab = open_still(library)
   for turn in [turn_at(9, 3, 3, 10), turn_at(5, 3, 3, 4)] { make_turn(tab, turn) }
   tab.click("Earlier")
   wait(1s)

@@ -1,6 +1,6 @@
 import random
 import test_tabs { BrowserTab, css, open_blank_tab, open_tab }
-import ./helpers { drag, likeness, lineup, listed, make_turn, night_plan, your_room }
+import ./helpers { drag, library, likeness, lineup, listed, make_turn, night_plan, your_room }
 import ./rules/samples { turn_at }
 
 with test_tabs
@@ -19,7 +19,7 @@ fn notebook_of(entries: [Text]) -> Text { `{"entries":{` + entries.join(",") + "
 
 fn solved_entry(turns: [Text]) -> Text { `{"turns":[` + turns.join(",") + `],"was_solved":true}` }
 
-fn open_with(notebook: Str) -> BrowserTab {
+fn open_with_notebook(notebook: Str) -> BrowserTab {
   tab = open_blank_tab()
   tab.set_frame_rate(10)
   tab.store(:local, "notebook", notebook)
@@ -39,7 +39,7 @@ fn expect_first_and_third_rooms_as_saved(tab: BrowserTab) {
 
 test "a damaged room starts afresh, and the others keep their turns and marks through a save" {
   damaged = each(solved_entry([outside]), "7", solved_entry(List.filled(9, Text(fitting))))
-  tab = open_with(notebook_of([first_room, `"1-3":` + damaged, third_room]))
+  tab = open_with_notebook(notebook_of([first_room, `"1-3":` + damaged, third_room]))
   expect tab.address() == "/?turns=1&seed=3" and listed(tab) == [] and marked(tab) == ["I"]
   tab.click("New circle")
   tab.reload()
@@ -48,14 +48,14 @@ test "a damaged room starts afresh, and the others keep their turns and marks th
 }
 
 test "if the rooms can't be told apart, they all start afresh" {
-  tab = open_with("not a notebook")
+  tab = open_with_notebook("not a notebook")
   expect tab.address() == "/?turns=1&seed=0" and listed(tab) == [] and marked(tab) == []
 }
 
 test "a sound notebook opens as it was, and two tabs keep in step with it" {
-  tab = open_with(notebook_of([first_room, third_room]))
+  tab = open_with_notebook(notebook_of([first_room, third_room]))
   expect_first_and_third_rooms_as_saved(tab)
-  other = open_tab("/?turns=2&seed=5")
+  other = open_tab(library)
   make_turn(other, turn_at(9, 3, 3, 10))
   for it in [tab, other] {
     expect listed(it) == ["1 E3, radius 3 120° clockwise", "2 I3, radius 3 60° counterclockwise"]
@@ -65,7 +65,7 @@ test "a sound notebook opens as it was, and two tabs keep in step with it" {
 
 test "a game that was saved before there was a marker opens with it at the end" {
   turns = `[{"circle":{"column":9,"row":3,"radius":3},"steps":10}]`
-  tab = open_with(`{"entries":{"2-5":{"turns":` + turns + `,"was_solved":false}}}`)
+  tab = open_with_notebook(`{"entries":{"2-5":{"turns":` + turns + `,"was_solved":false}}}`)
   tab.click("III, The Library")
   expect listed(tab) == ["1 I3, radius 3 60° counterclockwise"]
   expect lineup(tab) == "I3 |" and likeness(tab) == "84% alike"
@@ -77,7 +77,7 @@ test "a game that was saved before there was a marker opens with it at the end" 
 
 test "a solved room has its marker at the end, wherever the notebook says that it is" {
   notebook = notebook_of([first_room.replace(`"was_solved"`, `"turned_back":1,"was_solved"`)])
-  tab = open_with(notebook)
+  tab = open_with_notebook(notebook)
   tab.click("I, The Front Parlor, solved")
   expect lineup(tab) == "G3 |"
   tab.reload()
@@ -120,7 +120,7 @@ test "whichever rooms are damaged, and however, each of the others is as it was 
   set_time_limit(12m)
   var rng = random.new(1), damage = damaged_entries()
   rng.shuffle(edit damage)
-  tab = open_with("")
+  tab = open_with_notebook("")
   while not damage.is_empty() {
     var entries = List<Text>(), marks = List<Text>(), cards = List<List<Text>>()
     for chamber in house.chambers {
@@ -158,8 +158,8 @@ test "whichever rooms are damaged, and however, each of the others is as it was 
 }
 
 test "a room that's damaged while the page is open costs no other room anything" {
-  tab = open_with(notebook_of([first_room, third_room]))
-  other = open_tab("/?turns=2&seed=5")
+  tab = open_with_notebook(notebook_of([first_room, third_room]))
+  other = open_tab(library)
   tab.store(:local, "notebook", notebook_of([first_room, `"1-3":7`, third_room]))
   expect listed(other) == ["1 E3, radius 3 120° clockwise"]
   tab.click("New circle")

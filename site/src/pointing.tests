@@ -1,7 +1,7 @@
 import test_tabs { open_tab }
 import ./helpers {
-  advice, click_times, drag, hold, likeness, lineup, listed, make_turn, night_plan, open_still,
-  pixels, point_at, turn_back, your_room,
+  advice, click_times, drag, guest_room, hold, likeness, lineup, listed, make_turn, night_plan,
+  open_still, pixels, point_at, turn_back, your_room,
 }
 import ./rules/samples { turn_at }
 
@@ -94,7 +94,7 @@ test "Undo in the middle of a drag drops the drag" {
 
 test "a drag from a peg beside the chosen turntable's rim cuts, whether or not it's chalked" {
   set_time_limit(2m)
-  tab = open_still("/?turns=2&seed=5&cards=6733a64a")
+  tab = open_still(guest_room)
   tab.click("Work backward")
   turn_back(tab, turn_at(10, 6, 4, 2))
   if each(true, false) {

@@ -8,6 +8,9 @@ import { tmpdir } from "node:os";
 import { extname, join } from "node:path";
 import { setTimeout as sleep } from "node:timers/promises";
 
+// Room III's address.
+export const library = "/?turns=2&seed=5";
+
 const contentTypes = { ".html": "text/html", ".js": "text/javascript", ".css": "text/css" };
 
 async function serveSite() {

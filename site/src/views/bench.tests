@@ -1,8 +1,9 @@
 import json
 import random
-import test_tabs { BrowserTab, css, open_blank_tab, wait }
+import test_tabs { BrowserTab, css, wait }
 import ../helpers {
-  drag, likeness, lineup, listed, night_plan, open_still, press_all, turn_back, your_room,
+  Pointer, drag, library, likeness, lineup, listed, night_plan, open_still, press_all, turn_back,
+  your_room,
 }
 import ../house
 import ../making/maker { Recipe }
@@ -11,17 +12,6 @@ import ../rules/samples { turn_at }
 import ../rules/turntable { Turn }
 
 with test_tabs
-
-type Pointer = mouse | finger
-
-fn open_with(pointer: Pointer, address: Str) -> BrowserTab {
-  tab = open_blank_tab()
-  if pointer == :finger { tab.add_touch_screen() }
-  tab.set_reduced_motion(true)
-  tab.visit(address)
-  tab.set_frame_rate(10)
-  tab
-}
 
 // Takes shares of a button's width and height, and gives a spot in the window.
 fn spot_on(tab: BrowserTab, button: Str, across: F64, down: F64) -> (F64, F64) {
@@ -59,7 +49,7 @@ test "three clicks or taps too many on a Turn button leave the room solved" {
   (pointer, width, height) =
     each((Pointer.mouse, 1280, 800), (Pointer.finger, 390, 844), (Pointer.finger, 667, 375))
   (button, down) = each(("Turn counterclockwise", 0.25), ("Turn clockwise", 0.75))
-  tab = open_with(pointer, "/")
+  tab = open_still("/", pointer: pointer)
   tab.resize(width, height)
   cut(tab, 7, 3, 3)
   spot = spot_on(tab, button, 0.5, down)
@@ -84,12 +74,12 @@ test "a press of Enter or Space too many leaves the room solved, and Tab leads o
   tab.press("tab")
   expect tab.is_focused("On to The Library")
   tab.press("enter")
-  expect tab.address() == "/?turns=2&seed=5"
+  expect tab.address() == library
 }
 
 test "a late click too many doesn't commission another room" {
   address = "/?turns=1&seed=840330"
-  tab = open_with(:mouse, address)
+  tab = open_still(address)
   cut(tab, 8, 3, 3)
   spot = spot_on(tab, "Turn counterclockwise", 0.5, 0.25)
   for _ in 0..3 { press_at(tab, :mouse, spot) }
@@ -168,7 +158,7 @@ const windows = [
 // There, "100% alike" once took a second line and pushed the plan down, and the browser followed
 // it.
 test "solving a room doesn't scroll a very small window" {
-  tab = open_with(:finger, "/")
+  tab = open_still("/", pointer: :finger)
   tab.resize(387, 320)
   store_turns(tab, house.chambers[0].recipe, [turn_at(7, 3, 3, 7)])
   scroll_to(tab, "Turn counterclockwise", 320)
@@ -183,7 +173,7 @@ test "whichever button solves a room, in whatever window, nothing that works tak
   (place, pointer) = each((0, Pointer.mouse), (4, Pointer.finger), (8, Pointer.mouse))
   recipe = house.chambers[place].recipe
   answer = maker.make(recipe).puzzle.answer
-  tab = open_with(pointer, "/{house.address_of(recipe)}")
+  tab = open_still("/{house.address_of(recipe)}", pointer: pointer)
   var rng = random.new(place)
   for (width, height) in windows {
     tab.resize(width, height)
@@ -204,7 +194,7 @@ test "three clicks or taps too many leave a room that was solved backward as it 
   set_time_limit(2m)
   (pointer, width, height) =
     each((Pointer.mouse, 1280, 800), (Pointer.finger, 390, 844), (Pointer.finger, 320, 568))
-  tab = open_with(pointer, "/?turns=2&seed=5")
+  tab = open_still(library, pointer: pointer)
   tab.resize(width, height)
   tab.click("Work backward")
   turn_back(tab, turn_at(9, 3, 3, 2))
@@ -214,7 +204,7 @@ test "three clicks or taps too many leave a room that was solved backward as it 
   expect likeness(tab) == "100% alike"
   solved = tab.screen()
   for _ in 0..3 { press_at(tab, pointer, spot) }
-  expect tab.address() == "/?turns=2&seed=5" and tab.screen() == solved
+  expect tab.address() == library and tab.screen() == solved
 }
 
 // Solving sends the marker to the end, which changes the cards and the captions too.
@@ -223,7 +213,7 @@ test "nothing that works takes the place of a button that solves a room with car
   (place, pointer) = each((2, Pointer.finger), (8, Pointer.mouse))
   recipe = house.chambers[place].recipe
   answer = maker.make(recipe).puzzle.answer
-  tab = open_with(pointer, "/{house.address_of(recipe)}")
+  tab = open_still("/{house.address_of(recipe)}", pointer: pointer)
   var rng = random.new(place)
   for (width, height) in windows {
     tab.resize(width, height)
@@ -238,7 +228,7 @@ test "nothing that works takes the place of a button that solves a room with car
 
 test "in any window, the marker's controls work by touch, with both plans in view" {
   set_time_limit(3m)
-  tab = open_with(:finger, "/?turns=5&seed=2")
+  tab = open_still("/?turns=5&seed=2", pointer: :finger)
   press_all(tab, "n q q q q n e n")
   for (width, height) in windows[..] + [(320, 375), (375, 553), (1920, 320)] {
     tab.resize(width, height)
@@ -262,7 +252,7 @@ test "in any window, the marker's controls work by touch, with both plans in vie
 
 test "a card's words fit in it, and turning it back doesn't move the buttons" {
   set_time_limit(3m)
-  tab = open_with(:mouse, "/?turns=5&seed=2")
+  tab = open_still("/?turns=5&seed=2")
   press_all(tab, "n n b n n e n")
   for (width, height) in windows {
     tab.resize(width, height)
