@@ -1,8 +1,9 @@
 import json
 import test_tabs { BrowserTab, css, wait }
 import ./helpers {
-  advice, click_times, color_at, drag, is_unmarked, library, likeness, listed, make_turn,
-  night_plan, open_still, press_all, put_tools_down, solve_first_room, your_room,
+  advice, click_times, color_at, cut_circle, drag, expect_hint, is_unmarked, library, likeness,
+  listed, make_turn, make_turns, night_plan, open_still, press_all, put_tools_down,
+  solve_first_room, your_room,
 }
 import ./house
 import ./making/maker
@@ -13,12 +14,6 @@ import ./rules/samples { turn_at }
 import ./rules/turntable { Turn }
 
 with test_tabs
-
-fn expect_hint(tab: BrowserTab, words: Str) {
-  expect not advice(tab).starts_with("The butler")
-  tab.click("Ring for a hint")
-  expect advice(tab) == "The butler coughs. “{words}”"
-}
 
 test "the butler's hints, one at a time, solve a room" {
   tab = open_still(library)
@@ -52,9 +47,8 @@ test "working backward, ten hints solve room IX, and none is about order" {
     (turn_at(7, 3, 3, 8), "120° counterclockwise", 100),
   ] {
     circle = "{turn.circle.peg_name()}, radius {turn.circle.radius}"
-    (x, y) = (F64(turn.circle.column), F64(turn.circle.row))
     expect_hint(tab, "I have chalked a circle for you, at {circle}.")
-    drag(tab, your_room(), (x, y), (x + F64(turn.circle.radius), y))
+    cut_circle(tab, your_room(), turn.circle)
     expect_hint(tab, "The circle at {circle}, should be turned back {angle}.")
     click_times(tab, "Turn clockwise", turn.steps)
     expect likeness(tab) == "{score}% alike"
@@ -205,7 +199,7 @@ test "the cells that are tinted are those where the plans on show differ" {
   set_time_limit(3m)
   tab = open_still("/?turns=3&seed=6")
   ends = [turn_at(13, 6, 3, 4), turn_at(7, 3, 2, 8)]
-  for turn in ends { make_turn(tab, turn) }
+  make_turns(tab, ends)
   tab.click("Earlier")
   put_tools_down(tab)
 

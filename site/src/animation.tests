@@ -1,6 +1,6 @@
 import test_tabs { BrowserTab, open_tab, wait }
 import ./helpers {
-  advice, color_at, drag, library, listed, make_turn, night_plan, open_still, solve_first_room,
+  advice, color_at, drag, library, listed, make_turns, night_plan, open_still, solve_first_room,
   survey, your_room,
 }
 import ./making/maker { Recipe }
@@ -72,9 +72,7 @@ test "the machines move once the room is solved" {
 
 test "turns other than the owner's can give the same picture" {
   tab = open_still(library)
-  for turn in [turn_at(5, 3, 3, 4), turn_at(9, 3, 3, 6), turn_at(9, 3, 3, 4)] {
-    make_turn(tab, turn)
-  }
+  make_turns(tab, [turn_at(5, 3, 3, 4), turn_at(9, 3, 3, 6), turn_at(9, 3, 3, 4)])
 
   wait(3s)
   expect advice(tab).starts_with("Solved in 3 turns!")
@@ -84,7 +82,7 @@ test "turns other than the owner's can give the same picture" {
 
 test "the candlestick undoes the last turn first" {
   tab = open_still(library)
-  for turn in [turn_at(5, 3, 3, 4), turn_at(9, 3, 3, 10)] { make_turn(tab, turn) }
+  make_turns(tab, [turn_at(5, 3, 3, 4), turn_at(9, 3, 3, 10)])
   wait(2s)
 
   // Only the second turntable reaches this spot, where it has put boards in place of blue stone.
@@ -98,7 +96,7 @@ test "the candlestick undoes the last turn first" {
 test "the room isn't called an innocent parlor until its last turn is undone" {
   tab = open_still(library)
   parlor = survey(tab, your_room())
-  for turn in [turn_at(5, 3, 3, 4), turn_at(9, 3, 3, 10)] { make_turn(tab, turn) }
+  make_turns(tab, [turn_at(5, 3, 3, 4), turn_at(9, 3, 3, 10)])
   wait(2s)
   tab.click(pull)
   for _ in 0..4 {
@@ -136,7 +134,7 @@ test "a room of five turns swivels back through each earlier plan to the parlor,
   stages = List.filled_by(6, made => puzzle.day.after(puzzle.answer[..made]))
   tab = open_still("/?turns=5&seed=2")
   parlor = survey(tab, your_room())
-  for turn in puzzle.answer { make_turn(tab, turn) }
+  make_turns(tab, puzzle.answer)
   wait(2s)
   workshop = survey(tab, night_plan())
   expect survey(tab, your_room()) == workshop

@@ -1,8 +1,8 @@
 import random
 import test_tabs { BrowserTab, css, open_blank_tab, open_tab, role, wait }
 import ./helpers {
-  library, likeness, lineup, listed, make_turn, night_plan, open_still, room_name, solve_first_room,
-  survey, your_room,
+  library, likeness, lineup, listed, make_turn, make_turns, night_plan, open_still, room_name,
+  solve_first_room, survey, your_room,
 }
 import ./rules/samples { turn_at }
 
@@ -15,7 +15,7 @@ test "the whole house can be solved with the mouse" {
     if index > 0 { tab.click("On to {chamber.name}") }
     expect room_name(tab) == chamber.name and listed(tab) == []
     expect tab.count(css(".rooms .solved")) == index
-    for turn in maker.make(chamber.recipe).puzzle.answer { make_turn(tab, turn) }
+    make_turns(tab, maker.make(chamber.recipe).puzzle.answer)
     expect likeness(tab) == "100% alike"
   }
 
@@ -40,9 +40,7 @@ test "the right turns in the wrong order don't solve a room until they're put in
 
 test "the owner's last two turns in room VI, whose circles don't touch, may be swapped" {
   tab = open_still("/?turns=3&seed=4")
-  for turn in [turn_at(9, 7, 3, 8), turn_at(13, 7, 3, 5), turn_at(7, 3, 3, 6)] {
-    make_turn(tab, turn)
-  }
+  make_turns(tab, [turn_at(9, 7, 3, 8), turn_at(13, 7, 3, 5), turn_at(7, 3, 3, 6)])
 
   expect listed(tab) == [
     "1 I7, radius 3 120° counterclockwise",

@@ -1,8 +1,9 @@
 // Guest Rooms, as their addresses open them and as "From my cards" makes them.
 import test_tabs { BrowserTab, css, open_tab, role, wait }
 import ./helpers {
-  advice, click_times, drag, guest_room, library, likeness, lineup, listed, make_turn, night_plan,
-  open_still, press_all, room_name, solve_first_room, survey, survey_at_rest, your_room,
+  advice, click_times, cut_circle, expect_hint, guest_room, library, likeness, lineup, listed,
+  make_turn, make_turns, night_plan, open_still, press_all, room_name, solve_first_room, survey,
+  survey_at_rest, your_room,
 }
 import ./rules/colors { Color }
 import ./rules/samples { turn_at }
@@ -48,7 +49,7 @@ test "a solved Guest Room stays unlit and still, and the candlestick swivels it 
   tab.set_frame_rate(10)
   parlor = survey(tab, your_room())
   tab.visit("{library}&cards={code}")
-  for card in cards { make_turn(tab, card) }
+  make_turns(tab, cards)
   wait(3s)
   after_dark = survey(tab, night_plan())
   expect survey(tab, your_room()) == after_dark and after_dark != parlor
@@ -76,13 +77,9 @@ test "working backward, four hints solve a Guest Room" {
     (turn_at(10, 6, 4, 2), "J6, radius 4", "60° clockwise", 84),
     (turn_at(6, 7, 3, 9), "F7, radius 3", "90° counterclockwise", 100),
   ] {
-    (x, y) = (F64(back.circle.column), F64(back.circle.row))
-    tab.click("Ring for a hint")
-    expect advice(tab) == "The butler coughs. “I have chalked a circle for you, at {circle}.”"
-    drag(tab, night_plan(), (x, y), (x + F64(back.circle.radius), y))
-    tab.click("Ring for a hint")
-    expect advice(tab)
-      == "The butler coughs. “The circle at {circle}, should be turned back {angle}.”"
+    expect_hint(tab, "I have chalked a circle for you, at {circle}.")
+    cut_circle(tab, night_plan(), back.circle)
+    expect_hint(tab, "The circle at {circle}, should be turned back {angle}.")
     click_times(tab, "Turn clockwise", back.steps)
     expect likeness(tab) == "{score}% alike"
   }
@@ -146,13 +143,6 @@ test "tabs in one Guest Room keep in step, and leave those in others on the same
 fn set_own_cards(tab: BrowserTab) {
   tab.click("New room")
   tab.click("From my cards")
-}
-
-fn make_turns(tab: BrowserTab, turns: [Turn]) {
-  for turn in turns {
-    tab.press("escape")
-    make_turn(tab, turn)
-  }
 }
 
 fn both_plans(tab: BrowserTab) -> List<Color> {

@@ -1,7 +1,7 @@
 // Steps and questions that the page tests share.
 import test_tabs { BrowserTab, css, open_blank_tab, role, wait }
 import ./rules/colors { Color }
-import ./rules/turntable { Turn }
+import ./rules/turntable { Circle, Turn }
 
 // Room III, and a Guest Room on its first plan.
 pub const library = "/?turns=2&seed=5"
@@ -65,6 +65,12 @@ pub fn drag(tab: BrowserTab, plan: Str, from: (F64, F64), to: (F64, F64)) {
 
 pub fn advice(tab: BrowserTab) -> Text { tab.texts(css(".guidance")).join("") }
 
+pub fn expect_hint(tab: BrowserTab, words: Str) {
+  expect not advice(tab).starts_with("The butler")
+  tab.click("Ring for a hint")
+  expect advice(tab) == "The butler coughs. “{words}”"
+}
+
 // The colors at 176 places, one in each square foot of a plan.
 pub fn survey(tab: BrowserTab, plan: Str) -> List<Color> {
   scale = tab.bounding_box(plan).width / 17.0
@@ -92,22 +98,36 @@ pub fn solve_first_room(tab: BrowserTab) {
   drag(tab, your_room(), (7.0, 0.0), (7.0, 6.0))
 }
 
-// Traces a circle on the owner's plan, and then drags its handle round.
-pub fn make_turn(tab: BrowserTab, turn: Turn) {
-  (x, y, radius) = (F64(turn.circle.column), F64(turn.circle.row), F64(turn.circle.radius))
-  angle = F64(turn.steps * 30).to_radians()
-  drag(tab, night_plan(), (x, y), (x + radius, y))
-  drag(tab, your_room(), (x, y - radius), (x + radius * angle.sin(), y - radius * angle.cos()))
+// Traces a circle, from its peg to the east of its rim.
+pub fn cut_circle(tab: BrowserTab, plan: Str, circle: Circle) {
+  (x, y) = (F64(circle.column), F64(circle.row))
+  drag(tab, plan, (x, y), (x + F64(circle.radius), y))
 }
 
-// With "Work backward" on, traces a circle on the owner's plan, and turns it back there by the
-// turn's angle.
-pub fn turn_back(tab: BrowserTab, turn: Turn) {
+// Drags the handle of a circle that's not turned yet round by the turn's angle.
+fn drag_handle(tab: BrowserTab, plan: Str, turn: Turn) {
   (x, y, radius) = (F64(turn.circle.column), F64(turn.circle.row), F64(turn.circle.radius))
   angle = F64(turn.steps * 30).to_radians()
+  drag(tab, plan, (x, y - radius), (x + radius * angle.sin(), y - radius * angle.cos()))
+}
+
+// It cuts on the owner's plan, where a chosen card that's before the marker can't be in the way.
+pub fn make_turn(tab: BrowserTab, turn: Turn) {
+  cut_circle(tab, night_plan(), turn.circle)
+  drag_handle(tab, your_room(), turn)
+}
+
+pub fn make_turns(tab: BrowserTab, turns: [Turn]) {
+  for turn in turns { make_turn(tab, turn) }
+}
+
+// With "Work backward" on, cuts a circle on the owner's plan, and turns it back there by the turn's
+// angle.
+pub fn turn_back(tab: BrowserTab, turn: Turn) {
+  // This lets go of the chosen card, whose handle or number might lie on the new circle's peg.
   tab.press("escape")
-  drag(tab, night_plan(), (x, y), (x + radius, y))
-  drag(tab, night_plan(), (x, y - radius), (x + radius * angle.sin(), y - radius * angle.cos()))
+  cut_circle(tab, night_plan(), turn.circle)
+  drag_handle(tab, night_plan(), turn)
 }
 
 pub type Pointer = mouse | finger

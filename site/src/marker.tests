@@ -1,7 +1,7 @@
 // The marker, and the cards on either side of it.
 import test_tabs { BrowserTab, css, wait }
 import ./helpers {
-  click_times, library, likeness, lineup, listed, make_turn, night_plan, open_still, press_all,
+  click_times, library, likeness, lineup, listed, make_turns, night_plan, open_still, press_all,
   survey, survey_at_rest, tallies, your_room,
 }
 import ./rules/samples { turn_at }
@@ -11,7 +11,7 @@ with test_tabs
 // Room V, with the first and the last of its three turns, and the marker between them.
 fn open_at_both_ends() -> BrowserTab {
   tab = open_still("/?turns=3&seed=6")
-  for turn in [turn_at(13, 6, 3, 4), turn_at(7, 3, 2, 8)] { make_turn(tab, turn) }
+  make_turns(tab, [turn_at(13, 6, 3, 4), turn_at(7, 3, 2, 8)])
   tab.click("Earlier")
   tab
 }
@@ -21,7 +21,7 @@ test "Earlier and Later move the marker as far as the ends, and the score stays 
   tab = open_still("/?turns=3&seed=6")
   (first_plan, owners_plan) = (survey(tab, your_room()), survey(tab, night_plan()))
   expect tab.is_disabled("Earlier") and tab.is_disabled("Later")
-  for turn in [turn_at(13, 6, 3, 4), turn_at(7, 3, 2, 8)] { make_turn(tab, turn) }
+  make_turns(tab, [turn_at(13, 6, 3, 4), turn_at(7, 3, 2, 8)])
   tab.click("Earlier")
   expect listed(tab)
     == ["1 M6, radius 3 120° clockwise", "2 G3, radius 2 turned back 120° clockwise"]
@@ -88,7 +88,7 @@ test "moving the marker isn't a step, but Undo and Redo put it back where it sto
 
 test "in a solved room, nothing takes the marker from the end" {
   tab = open_still(library)
-  for turn in [turn_at(9, 3, 3, 10), turn_at(5, 3, 3, 4)] { make_turn(tab, turn) }
+  make_turns(tab, [turn_at(9, 3, 3, 10), turn_at(5, 3, 3, 4)])
   tab.click("Earlier")
   wait(1s)
   tab.drag(css(".turn", showing: "I3"), css(".turn", showing: "E3"))

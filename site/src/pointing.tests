@@ -1,6 +1,6 @@
 import test_tabs { open_tab }
 import ./helpers {
-  advice, click_times, drag, guest_room, hold, likeness, lineup, listed, make_turn, night_plan,
+  advice, click_times, drag, guest_room, hold, likeness, lineup, listed, make_turns, night_plan,
   open_still, pixels, point_at, turn_back, your_room,
 }
 import ./rules/samples { turn_at }
@@ -112,7 +112,7 @@ test "a drag from a peg beside the chosen turntable's rim cuts, whether or not i
 test "a mouse or a finger traces a chalked circle from the chosen turntable's rim" {
   set_time_limit(2m)
   tab = open_still("/?turns=3&seed=6")
-  for turn in [turn_at(13, 6, 3, 4), turn_at(10, 3, 3, 3)] { make_turn(tab, turn) }
+  make_turns(tab, [turn_at(13, 6, 3, 4), turn_at(10, 3, 3, 3)])
   tab.click("Ring for a hint")
   expect advice(tab).contains("chalked a circle for you, at G3, radius 2")
   if each("mouse", "finger") == "mouse" {

@@ -1,6 +1,6 @@
 import test_tabs { wait }
 import ./art/shapes { around }
-import ./helpers { color_at, is_unmarked, likeness, make_turn, night_plan, open_still, your_room }
+import ./helpers { color_at, is_unmarked, likeness, make_turns, night_plan, open_still, your_room }
 import ./making/maker { Recipe }
 import ./making/parlor
 import ./rules/plans { Cell, Plan, cell_count, cells_across, middle_of }
@@ -18,7 +18,7 @@ fn is_amid_one_color(plan: Plan, cell: Cell) -> Bool {
 fn expect_canvas_to_show(recipe: Recipe, turns: [Turn]) {
   puzzle = maker.make(recipe).puzzle
   tab = open_still("/?turns={recipe.turn_count}&seed={recipe.seed}")
-  for turn in turns { make_turn(tab, turn) }
+  make_turns(tab, turns)
   tab.press("escape")
   tab.hover("Undo")
   wait(1s)

@@ -4,8 +4,8 @@ import test_tabs { BrowserTab, TestColor, wait }
 import ../art/layers { Layer }
 import ../art/shapes { Thing, around, radians }
 import ../helpers {
-  is_unmarked, make_turn, night_plan, open_still, pixels, press_all, put_tools_down, turn_back,
-  your_room,
+  is_unmarked, make_turn, make_turns, night_plan, open_still, pixels, press_all, put_tools_down,
+  turn_back, your_room,
 }
 import ../house
 import ../making/maker { Recipe }
@@ -161,7 +161,7 @@ test "what the player turns into the passage, or out of it, shows as the rules j
   set_time_limit(2m)
   (tab, room) = open_room(house.chambers[5].recipe)
   turns = [turn_at(3, 7, 3, 5), turn_at(11, 5, 4, 2), turn_at(7, 3, 3, 9)]
-  for turn in turns { make_turn(tab, turn) }
+  make_turns(tab, turns)
   put_tools_down(tab)
   expect_to_show(tab, room, turns, :day)
 }
@@ -190,7 +190,7 @@ test "with turns that aren't the owner's, both plans show what the rules have on
   set_time_limit(3m)
   (tab, room) = open_room(house.chambers[5].recipe)
   turns = [turn_at(3, 7, 3, 5), turn_at(11, 5, 4, 2), turn_at(7, 3, 3, 9)]
-  for turn in turns { make_turn(tab, turn) }
+  make_turns(tab, turns)
   press_all(tab, ", ,")
   put_tools_down(tab)
   expect_to_show(tab, room, turns[..1], :day)

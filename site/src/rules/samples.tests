@@ -7,8 +7,10 @@ import ./turntable { Circle, Turn }
 pub const white = Color(0xffffff)
 pub const black = Color(0x000000)
 
+pub fn circle_at(column: Int, row: Int, radius: Int) -> Circle { Circle { column, row, radius } }
+
 pub fn turn_at(column: Int, row: Int, radius: Int, steps: Steps) -> Turn {
-  Turn { circle: Circle { column, row, radius }, steps }
+  Turn { circle: circle_at(column, row, radius), steps }
 }
 
 // A white floor with one rug, which is measured in inches.

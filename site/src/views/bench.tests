@@ -2,13 +2,13 @@ import json
 import random
 import test_tabs { BrowserTab, css, wait }
 import ../helpers {
-  Pointer, drag, library, likeness, lineup, listed, night_plan, open_still, press_all, turn_back,
-  your_room,
+  Pointer, cut_circle, library, likeness, lineup, listed, night_plan, open_still, press_all,
+  turn_back, your_room,
 }
 import ../house
 import ../making/maker { Recipe }
 import ../rules/attempts { Side, most_cuts, nudged }
-import ../rules/samples { turn_at }
+import ../rules/samples { circle_at, turn_at }
 import ../rules/turntable { Turn }
 
 with test_tabs
@@ -40,10 +40,6 @@ fn press_at(tab: BrowserTab, pointer: Pointer, spot: (F64, F64)) {
   wait(600ms)
 }
 
-fn cut(tab: BrowserTab, column: F64, row: F64, radius: F64) {
-  drag(tab, night_plan(), (column, row), (column + radius, row))
-}
-
 test "three clicks or taps too many on a Turn button leave the room solved" {
   set_time_limit(2m)
   (pointer, width, height) =
@@ -51,7 +47,7 @@ test "three clicks or taps too many on a Turn button leave the room solved" {
   (button, down) = each(("Turn counterclockwise", 0.25), ("Turn clockwise", 0.75))
   tab = open_still("/", pointer: pointer)
   tab.resize(width, height)
-  cut(tab, 7, 3, 3)
+  cut_circle(tab, night_plan(), circle_at(7, 3, 3))
   spot = spot_on(tab, button, 0.5, down)
   for _ in 0..9 { press_at(tab, pointer, spot) }
   expect tab.address() == "/?turns=1&seed=0"
@@ -61,7 +57,7 @@ test "three clicks or taps too many on a Turn button leave the room solved" {
 test "a press of Enter or Space too many leaves the room solved, and Tab leads onward" {
   key = each("enter", "space")
   tab = open_still("/?turns=1&seed=3")
-  cut(tab, 10, 3, 3)
+  cut_circle(tab, night_plan(), circle_at(10, 3, 3))
   tab.focus("Turn counterclockwise")
   for presses in 1..=5 {
     tab.press(key)
@@ -80,7 +76,7 @@ test "a press of Enter or Space too many leaves the room solved, and Tab leads o
 test "a late click too many doesn't commission another room" {
   address = "/?turns=1&seed=840330"
   tab = open_still(address)
-  cut(tab, 8, 3, 3)
+  cut_circle(tab, night_plan(), circle_at(8, 3, 3))
   spot = spot_on(tab, "Turn counterclockwise", 0.5, 0.25)
   for _ in 0..3 { press_at(tab, :mouse, spot) }
   expect likeness(tab) == "100% alike"
@@ -198,7 +194,7 @@ test "three clicks or taps too many leave a room that was solved backward as it 
   tab.resize(width, height)
   tab.click("Work backward")
   turn_back(tab, turn_at(9, 3, 3, 2))
-  cut(tab, 5, 3, 3)
+  cut_circle(tab, night_plan(), circle_at(5, 3, 3))
   spot = spot_on(tab, "Turn counterclockwise", 0.5, 0.25)
   for _ in 0..4 { press_at(tab, pointer, spot) }
   expect likeness(tab) == "100% alike"
