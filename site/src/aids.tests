@@ -1,9 +1,8 @@
-import json
 import test_tabs { BrowserTab, css, wait }
 import ./helpers {
   advice, click_times, color_at, cut_circle, drag, expect_hint, is_unmarked, library, likeness,
   listed, make_turn, make_turns, night_plan, open_still, press_all, put_tools_down,
-  solve_first_room, your_room,
+  solve_first_room, store_turns, your_room,
 }
 import ./house
 import ./making/maker
@@ -106,11 +105,6 @@ test "Undo brings a hint back before the room is solved, and not after" {
   expect advice(tab) == "Now turn it, by dragging the brass handle round on the plan for visitors."
 }
 
-// Sets room III's cards as another tab would, with the last of them chosen.
-fn play_in_another_tab(tab: BrowserTab, turns: [Turn]) {
-  tab.store(:local, "notebook", json.fill(`{"entries":{"2-5":{"turns":?}}}`, turns))
-}
-
 test "however a room is solved and then unsolved, no kind of hint shows until the bell is rung" {
   set_time_limit(4m)
   (first, last) = (turn_at(5, 3, 3, 4), turn_at(9, 3, 3, 10))
@@ -121,8 +115,8 @@ test "however a room is solved and then unsolved, no kind of hint shows until th
     ([last, first], "ought to be", "space left space"),
   ]
   (cards, hinted, solving_keys) = cases[each(0..cases.size)]
-  tab = open_still(library)
-  play_in_another_tab(tab, cards)
+  (tab, recipe) = (open_still(library), house.chambers[2].recipe)
+  store_turns(tab, recipe, cards)
   as_hinted = listed(tab)
   for is_solved_here in [true, false] {
     for is_undone_here in [true, false] {
@@ -133,13 +127,13 @@ test "however a room is solved and then unsolved, no kind of hint shows until th
       if is_solved_here {
         press_all(tab, solving_keys)
       } else {
-        play_in_another_tab(tab, [first, last])
+        store_turns(tab, recipe, [first, last])
       }
 
       wait(1s)
       expect likeness(tab) == "100% alike"
       while listed(tab) != as_hinted {
-        if is_undone_here { tab.click("Undo") } else { play_in_another_tab(tab, cards) }
+        if is_undone_here { tab.click("Undo") } else { store_turns(tab, recipe, cards) }
         expect not advice(tab).starts_with("The butler")
       }
     }

@@ -1,5 +1,8 @@
 // Steps and questions that the page tests share.
+import json
 import test_tabs { BrowserTab, css, open_blank_tab, role, wait }
+import ./house
+import ./making/maker { Recipe }
 import ./rules/colors { Color }
 import ./rules/turntable { Circle, Turn }
 
@@ -11,17 +14,28 @@ pub fn your_room() -> Text { role(:img, "Your room") }
 
 pub fn night_plan() -> Text { role(:img, "The plan for after dark") }
 
-// Converts a place on the plan, in feet, to pixels on its canvas. That has a frame half a foot
-// wide.
+// A plan is 16 feet wide, and its canvas has a frame of half a foot all round.
+fn pixels_per_foot(tab: BrowserTab, plan: Str) -> F64 { tab.bounding_box(plan).width / 17.0 }
+
+fn scaled(x: F64, y: F64, scale: F64) -> (F64, F64) { ((x + 0.5) * scale, (y + 0.5) * scale) }
+
+// Converts a place on the plan, in feet, to pixels on its canvas.
 pub fn pixels(tab: BrowserTab, plan: Str, x: F64, y: F64) -> (F64, F64) {
-  scale = tab.bounding_box(plan).width / 17.0
-  ((x + 0.5) * scale, (y + 0.5) * scale)
+  scaled(x, y, pixels_per_foot(tab, plan))
+}
+
+// It measures the canvas just once, since each question to the browser takes time.
+fn colors_at(tab: BrowserTab, plan: Str, spots: [(F64, F64)]) -> List<Color> {
+  scale = pixels_per_foot(tab, plan)
+  spots.map(((x, y)) => {
+    (across, down) = scaled(x, y, scale)
+    color = tab.color_at(plan, across, down)
+    Color { red: u8(color.r), green: u8(color.g), blue: u8(color.b) }
+  })
 }
 
 pub fn color_at(tab: BrowserTab, plan: Str, x: F64, y: F64) -> Color {
-  (across, down) = pixels(tab, plan, x, y)
-  color = tab.color_at(plan, across, down)
-  Color { red: u8(color.r), green: u8(color.g), blue: u8(color.b) }
+  colors_at(tab, plan, [(x, y)])[0]
 }
 
 pub fn room_name(tab: BrowserTab) -> Text { tab.texts(css("h2")).join("") }
@@ -73,11 +87,8 @@ pub fn expect_hint(tab: BrowserTab, words: Str) {
 
 // The colors at 176 places, one in each square foot of a plan.
 pub fn survey(tab: BrowserTab, plan: Str) -> List<Color> {
-  scale = tab.bounding_box(plan).width / 17.0
-  List.filled_by(16 * 11, square => {
-    color = tab.color_at(plan, (F64(square % 16) + 1.1) * scale, (F64(square / 16) + 0.9) * scale)
-    Color { red: u8(color.r), green: u8(color.g), blue: u8(color.b) }
-  })
+  spots = List.filled_by(16 * 11, square => (F64(square % 16) + 0.6, F64(square / 16) + 0.4))
+  colors_at(tab, plan, spots)
 }
 
 // Leaves no turntable chosen or moving, and nothing under the pointer.
@@ -140,6 +151,31 @@ pub fn open_still(address: Str = "/", pointer: Pointer = :mouse) -> BrowserTab {
   tab.visit(address)
   tab.set_frame_rate(10)
   tab
+}
+
+// Replaces the notebook, as another tab would. One of the house's rooms gets these turns, with the
+// last of them chosen, and the others get none.
+pub fn store_turns(
+  tab: BrowserTab,
+  recipe: Recipe,
+  turns: [Turn],
+  turned_back: Int = 0,
+  is_house_solved: Bool = false,
+) {
+  entries = Map.of(
+    house.chambers,
+    it => (
+      "{it.recipe.turn_count}-{it.recipe.seed}",
+      json.fill_raw(
+        `{"turns":?,"turned_back":?,"was_solved":?}`,
+        if it.recipe == recipe { turns } else { [] },
+        if it.recipe == recipe { turned_back } else { 0 },
+        is_house_solved,
+      ),
+    ),
+  )
+
+  tab.store(:local, "notebook", json.fill(`{"entries":?}`, entries))
 }
 
 // Whether a place on the plan, in feet, is clear of the pegs, and of these turns' numbers and rims.

@@ -1,6 +1,8 @@
-import test_tabs { wait }
+import test_tabs
 import ./art/shapes { around }
-import ./helpers { color_at, is_unmarked, likeness, make_turns, night_plan, open_still, your_room }
+import ./helpers {
+  color_at, is_unmarked, likeness, make_turns, night_plan, open_still, put_tools_down, your_room,
+}
 import ./making/maker { Recipe }
 import ./making/parlor
 import ./rules/plans { Cell, Plan, cell_count, cells_across, middle_of }
@@ -19,9 +21,7 @@ fn expect_canvas_to_show(recipe: Recipe, turns: [Turn]) {
   puzzle = maker.make(recipe).puzzle
   tab = open_still("/?turns={recipe.turn_count}&seed={recipe.seed}")
   make_turns(tab, turns)
-  tab.press("escape")
-  tab.hover("Undo")
-  wait(1s)
+  put_tools_down(tab)
 
   plan = puzzle.day.after(turns)
   var compared = 0

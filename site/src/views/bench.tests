@@ -1,12 +1,11 @@
-import json
 import random
 import test_tabs { BrowserTab, css, wait }
 import ../helpers {
   Pointer, cut_circle, library, likeness, lineup, listed, night_plan, open_still, press_all,
-  turn_back, your_room,
+  store_turns, turn_back, your_room,
 }
 import ../house
-import ../making/maker { Recipe }
+import ../making/maker
 import ../rules/attempts { Side, most_cuts, nudged }
 import ../rules/samples { circle_at, turn_at }
 import ../rules/turntable { Turn }
@@ -100,23 +99,6 @@ fn last_presses(solution: [Turn], side: Side = :yours) -> List<(Text, List<Turn>
   presses + [(Text("Remove"), solution + [turn_at(8, 6, 3, 7)])]
 }
 
-// Leaves these turns in one room, with the last of them chosen, and marks the whole house solved.
-fn store_turns(tab: BrowserTab, recipe: Recipe, turns: [Turn], turned_back: Int = 0) {
-  entries = Map.of(
-    house.chambers,
-    it => (
-      "{it.recipe.turn_count}-{it.recipe.seed}",
-      json.fill_raw(
-        `{"turns":?,"turned_back":?,"was_solved":true}`,
-        if it.recipe == recipe { turns } else { [] },
-        if it.recipe == recipe { turned_back } else { 0 },
-      ),
-    ),
-  )
-
-  tab.store(:local, "notebook", json.fill(`{"entries":?}`, entries))
-}
-
 // Scrolls down from the top until the button's foot is at this height in the window, or the page
 // ends.
 fn scroll_to(tab: BrowserTab, button: Str, height: Int) {
@@ -156,7 +138,7 @@ const windows = [
 test "solving a room doesn't scroll a very small window" {
   tab = open_still("/", pointer: :finger)
   tab.resize(387, 320)
-  store_turns(tab, house.chambers[0].recipe, [turn_at(7, 3, 3, 7)])
+  store_turns(tab, house.chambers[0].recipe, [turn_at(7, 3, 3, 7)], is_house_solved: true)
   scroll_to(tab, "Turn counterclockwise", 320)
   before = tab.bounding_box(css("html")).y
   expect_more_presses_to_do_nothing(tab, :finger, "Turn counterclockwise")
@@ -178,7 +160,7 @@ test "whichever button solves a room, in whatever window, nothing that works tak
       presses = last_presses(spare + answer)
       (button, turns) =
         presses[if is_removal { presses.size - 1 } else { rng.below(presses.size - 1) }]
-      store_turns(tab, recipe, turns)
+      store_turns(tab, recipe, turns, is_house_solved: true)
       if rng.chance(0.3) { tab.press("h") }
       scroll_to(tab, button, if rng.chance(0.5) { height } else { 0 })
       expect_more_presses_to_do_nothing(tab, pointer, button)
@@ -216,7 +198,7 @@ test "nothing that works takes the place of a button that solves a room with car
     spare = List.filled(rng.below(most_cuts - answer.size), turn_at(8, 6, 3, 0))
     presses = last_presses(spare + answer, side: :owners)
     (button, turns) = presses[rng.below(presses.size)]
-    store_turns(tab, recipe, turns, turned_back: rng.between(1, turns.size))
+    store_turns(tab, recipe, turns, turned_back: rng.between(1, turns.size), is_house_solved: true)
     scroll_to(tab, button, if rng.chance(0.5) { height } else { 0 })
     expect_more_presses_to_do_nothing(tab, pointer, button)
   }
