@@ -1,8 +1,8 @@
 import test_tabs { BrowserTab, css, wait }
 import ./helpers {
-  advice, click_times, color_at, cut_circle, drag, expect_hint, is_unmarked, library, likeness,
-  listed, make_turn, make_turns, night_plan, open_still, press_all, put_tools_down,
-  solve_first_room, store_turns, your_room,
+  advice, click_times, color_at, cut_circle, drag, expect_hint, hold, is_unmarked, library,
+  likeness, lineup, listed, make_turn, make_turns, night_plan, open_still, press_all,
+  put_tools_down, room_name, solve_first_room, store_turns, tallies, your_room,
 }
 import ./house
 import ./making/maker
@@ -212,4 +212,36 @@ test "the cells that are tinted are those where the plans on show differ" {
   }
 
   expect cells.size > 1000
+}
+
+fn switches(tab: BrowserTab) -> (Bool, Bool) {
+  (tab.is_checked("Work backward"), tab.attribute("Show differences", "aria-pressed") == "true")
+}
+
+test "the two switches stay on from room to room until a reload, and a hint doesn't" {
+  tab = open_still("/?turns=1&seed=0")
+  for switch in ["Work backward", "Show differences"] { tab.click(switch) }
+  expect_hint(tab, "I have chalked a circle for you, at G3, radius 3.")
+  tab.click("III, The Library")
+  expect tab.title() == "The Library · The Swiveling Room" and switches(tab) == (true, true)
+  tab.click("New circle")
+  expect lineup(tab) == "| H6"
+  tab.back()
+  expect room_name(tab) == "The Front Parlor" and switches(tab) == (true, true)
+  expect advice(tab).starts_with("Press a peg and drag outward")
+  tab.reload()
+  expect switches(tab) == (false, false)
+}
+
+test "the tint is gone while a circle is being cut, and comes back when it's let go" {
+  tab = open_still()
+  plain = color_at(tab, your_room(), 8.1, 3.85)
+  tab.click("Show differences")
+  tinted = color_at(tab, your_room(), 8.1, 3.85)
+  hold(tab, your_room(), (12.0, 8.0), (14.0, 8.0))
+  expect color_at(tab, your_room(), 8.1, 3.85) == plain and tinted != plain
+  expect listed(tab) == ["1 L8, radius 2 not turned"]
+  expect tallies(tab)[0] == "1 card made" and likeness(tab) == "85% alike"
+  tab.pointer_up()
+  expect color_at(tab, your_room(), 8.1, 3.85) == tinted
 }

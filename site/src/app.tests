@@ -1,5 +1,7 @@
 import test_tabs { css, open_tab, wait }
-import ./helpers { click_times, color_at, likeness, listed, night_plan, your_room }
+import ./helpers {
+  advice, click_times, color_at, library, likeness, listed, night_plan, open_still, your_room,
+}
 import ./rules/colors { Color }
 
 with test_tabs
@@ -63,6 +65,23 @@ test "the floor takes eight turntables and no more" {
   tab = open_tab("/")
   click_times(tab, "New circle", 8)
   expect listed(tab).size == 8 and tab.is_disabled("New circle")
+}
+
+test "the advice follows the cards, until the floor is full" {
+  tab = open_still(library)
+  for button in ["New circle", "Turn clockwise"] { tab.click(button) }
+  expect likeness(tab) == "66% alike"
+  for button in ["New circle", "Move left", "Turn clockwise"] { tab.click(button) }
+  expect likeness(tab) == "64% alike"
+  expect advice(tab)
+    == "Where circles overlap, their order matters. Drag the cards below to change it."
+  tab.press("escape")
+  expect advice(tab) == "Choose a turntable to change it, or drag from a peg to cut another."
+  click_times(tab, "New circle", 6)
+  expect advice(tab) == "Now turn it, by dragging the brass handle round on the plan for visitors."
+  tab.click("Turn clockwise")
+  expect likeness(tab) == "63% alike"
+  expect advice(tab) == "The floor can take only 8 turntables. Remove one to cut another."
 }
 
 test "the sound stays off after a reload" {

@@ -134,3 +134,26 @@ test "two tabs keep the marker in step, and moving it is a step for Undo in neit
   first.click("Undo")
   expect listed(second)[1] == "2 G3, radius 2 not turned" and lineup(second) == "M6 G3 |"
 }
+
+test "a card that's dragged along a wide window passes the narrow marker before the next card" {
+  set_time_limit(2m)
+  (distance, landed) = each((20.0, "B5 C5 | D5"), (100.0, "B5 | C5 D5"), (250.0, "B5 | D5 C5"))
+  tab = open_still(library)
+  tab.resize(1280, 800)
+  make_turns(tab, [turn_at(2, 5, 1, 1), turn_at(3, 5, 1, 1), turn_at(4, 5, 1, 1)])
+  tab.click("Earlier")
+  wait(1s)
+  dots = tab.bounding_box("Move C5, radius 1")
+  page = tab.bounding_box(css("html"))
+  (x, y) = (dots.x + dots.width / 2.0 - page.x, dots.y + dots.height / 2.0 - page.y)
+  tab.point_at(css("html"), x, y)
+  tab.pointer_down()
+  for step in 1..=10 {
+    tab.point_at(css("html"), x + distance * F64(step) / 10.0, y)
+    wait(100ms)
+  }
+
+  tab.pointer_up()
+  wait(1s)
+  expect lineup(tab) == landed
+}

@@ -1,9 +1,9 @@
-import test_tabs { open_tab }
+import test_tabs { BrowserTab, css, open_tab }
 import ./helpers {
-  advice, click_times, drag, guest_room, hold, likeness, lineup, listed, make_turns, night_plan,
-  open_still, pixels, point_at, turn_back, your_room,
+  advice, click_times, cut_circle, drag, expect_hint, guest_room, hold, library, likeness, lineup,
+  listed, make_turns, night_plan, open_still, pixels, point_at, turn_back, your_room,
 }
-import ./rules/samples { turn_at }
+import ./rules/samples { circle_at, turn_at }
 
 with test_tabs
 
@@ -146,4 +146,53 @@ test "a circle that's not turned yet is turned from inside, but not from a chalk
   expect advice(tab).contains("chalked a circle for you, at G3, radius 3")
   drag(tab, your_room(), from, to)
   expect listed(tab).join("; ") == cards and likeness(tab) == "{score}% alike"
+}
+
+test "the handle wins on a chalked peg, which can still be traced on the other plan" {
+  tab = open_still()
+  cut_circle(tab, your_room(), circle_at(7, 6, 3))
+  expect_hint(tab, "I have chalked a circle for you, at G3, radius 3.")
+  drag(tab, your_room(), (7.0, 3.0), (10.0, 6.0))
+  expect listed(tab) == ["1 G6, radius 3 90° clockwise"] and likeness(tab) == "76% alike"
+  tab.click("Undo")
+  drag(tab, night_plan(), (7.0, 3.0), (10.0, 3.0))
+  expect listed(tab) == ["1 G6, radius 3 not turned", "2 G3, radius 3 not turned"]
+  expect likeness(tab) == "85% alike"
+}
+
+test "the number wins on a chalked peg" {
+  tab = open_still()
+  cut_circle(tab, your_room(), circle_at(7, 3, 2))
+  expect_hint(tab, "I have chalked a circle for you, at G3, radius 3.")
+  drag(tab, your_room(), (7.0, 3.0), (10.0, 3.0))
+  expect listed(tab) == ["1 J3, radius 2 not turned"]
+}
+
+fn chosen(tab: BrowserTab) -> List<Text> { tab.texts(css(".turn[aria-pressed=true] span")) }
+
+// H5's rim passes through the peg E5.
+test "a tap 3 inches from the chosen rim is on it, one 4 inches away isn't, and a drag cuts" {
+  tab = open_still(library)
+  make_turns(tab, [turn_at(5, 5, 3, 4), turn_at(8, 5, 3, 4)])
+  cards: List<Text> = ["1 E5, radius 3 120° clockwise", "2 H5, radius 3 120° clockwise"]
+  expect likeness(tab) == "63% alike" and chosen(tab) == ["H5, radius 3"]
+  for (inches_east, peg) in [(3.0, "H5"), (-3.0, "H5"), (4.0, "E5"), (-4.0, "E5")] {
+    spot = (5.0 + inches_east / 12.0, 5.0)
+    drag(tab, your_room(), spot, spot)
+    expect chosen(tab) == ["{peg}, radius 3"] and listed(tab) == cards
+    tab.click(css(".turn", showing: "H5"))
+  }
+
+  drag(tab, your_room(), (5.25, 5.0), (5.25, 7.0))
+  expect listed(tab) == cards + ["3 E5, radius 2 not turned"]
+}
+
+test "a tap on a chalked peg, inside a chosen circle that's not turned yet, leaves that chosen" {
+  tab = open_still()
+  make_turns(tab, [turn_at(7, 3, 2, 1), turn_at(8, 4, 3, 0)])
+  expect_hint(tab, "I have chalked a circle for you, at G3, radius 3.")
+  drag(tab, your_room(), (7.0, 3.0), (7.0, 3.1))
+  expect chosen(tab) == ["H4, radius 3"]
+  drag(tab, night_plan(), (7.0, 3.0), (7.0, 3.1))
+  expect chosen(tab) == ["G3, radius 2"]
 }

@@ -1,7 +1,8 @@
-import test_tabs
+import test_tabs { BrowserTab }
 import ./art/shapes { around }
 import ./helpers {
-  color_at, is_unmarked, likeness, make_turns, night_plan, open_still, put_tools_down, your_room,
+  color_at, is_unmarked, library, likeness, make_turns, night_plan, open_still, point_at,
+  put_tools_down, your_room,
 }
 import ./making/maker { Recipe }
 import ./making/parlor
@@ -70,4 +71,21 @@ test "both plans of the first room show the four crates and four barrels in its 
       expect wood.red > wood.blue and stone.red < stone.blue
     }
   }
+}
+
+// The ring's radius is 2.2 inches, and it's too thin to be pure white.
+fn is_ringed(tab: BrowserTab, plan: Str, column: F64, row: F64) -> Bool {
+  around(4, 2.2 / 12.0).all(((dx, dy)) => {
+    color = color_at(tab, plan, column + dx, row + dy)
+    min(color.red, min(color.green, color.blue)) > 230
+  })
+}
+
+test "the peg that's nearest the mouse is ringed on both plans, until the mouse leaves" {
+  tab = open_still(library)
+  make_turns(tab, [turn_at(5, 3, 3, 4)])
+  point_at(tab, your_room(), (12.3, 7.8))
+  expect is_ringed(tab, your_room(), 12, 8) and is_ringed(tab, night_plan(), 12, 8)
+  tab.hover("Undo")
+  expect not is_ringed(tab, your_room(), 12, 8) and not is_ringed(tab, night_plan(), 12, 8)
 }
