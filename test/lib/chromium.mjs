@@ -123,10 +123,10 @@ class Tab {
   }
 
   async click(label) {
-    await this.run(
-      (label) => [...document.querySelectorAll("button")].find((it) => it.textContent.trim() === label).click(),
-      label,
-    );
+    await this.run((label) => {
+      const buttons = [...document.querySelectorAll("button")];
+      buttons.find((it) => [it.textContent.trim(), it.ariaLabel].includes(label)).click();
+    }, label);
     await this.settle();
   }
 
