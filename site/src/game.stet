@@ -1,11 +1,11 @@
 // The room that's being played, and the player's attempt at it.
 import router
 import extra/sortable
-import extra/undo
+import extra/undo { History }
 import ./house
 import ./making/maker { Recipe, Room }
 import ./notebook
-import ./rules/attempts { Attempt, Nudge, Shift, Side }
+import ./rules/attempts { Attempt, Nudge, Row, Shift, Side }
 import ./rules/turntable { Circle, Turn }
 import ./sound
 
@@ -14,7 +14,7 @@ live addressed =
 
 pub var room = addressed_room() else maker.make(default_recipe())
 pub var attempt = settled(notebook.attempt_in(@room.recipe))
-pub var history = undo.History<Attempt>.new()
+pub var history = History<Attempt>.new()
 
 // The side of the marker that new circles go on. "Work backward" makes it the owner's.
 pub var working_side = Side.yours
@@ -29,6 +29,39 @@ pub live can_run_machines = not @room.recipe.is_guest_room()
 
 live saved = notebook.attempt_in(@room.recipe)
 
+// Why the attempt is being replaced, and what else that calls for.
+// - Settling sends the marker to the end if the room is solved. Undo's steps are settled already.
+// - Another tab's cards are a step for Undo, or there would be no way back to this tab's.
+// - What comes from the notebook isn't saved again.
+// - Only a fresh change by the player makes a sound, so Redo can solve a room in silence.
+table Cause         | settles: Bool | is_step: Bool | saves: Bool | sounds: Bool {
+  card_change       | true          | true          | true        | true
+  marker_move       | true          | false         | true        | true
+  undo_or_redo      | false         | false         | true        | false
+  other_tabs_cards  | true          | true          | false       | false
+  other_tabs_marker | true          | false         | false       | false
+  new_room          | true          | false         | false       | false
+}
+
+// Every change to the cards or the marker comes through here.
+fn replace_attempt(take next: Attempt, cause: Cause) {
+  before = replace(edit @attempt, if cause.settles { settled(next) } else { next })
+
+  // A drag can end where it began, and a solved room puts the marker straight back.
+  if cause is :card_change | :marker_move and @attempt.rows() == before.rows() { return }
+
+  if cause.is_step { @history.record(before) }
+  if cause.saves { notebook.write(@room.recipe, @attempt, @is_solved) }
+  if cause.sounds {
+    if @is_solved { sound.chime() } else { sound.click() }
+  }
+}
+
+fn settled(take next: Attempt) -> Attempt {
+  @room.puzzle.settle_marker(edit next)
+  next
+}
+
 fn addressed_room() -> Room? { maker.room_for(try @addressed) }
 
 // An address that names no room leads to the first one that's still to be solved.
@@ -36,7 +69,7 @@ fn default_recipe() -> Recipe { notebook.first_unsolved() else house.chambers[0]
 
 fn enter(take next: Room) {
   @room = next
-  @attempt = settled(notebook.attempt_in(@room.recipe))
+  replace_attempt(notebook.attempt_in(@room.recipe), :new_room)
   @history.clear()
 }
 
@@ -53,53 +86,26 @@ task follow_address {
   }
 }
 
-// What another tab does to this room's turns is a step for Undo here too. Clearing the history
-// instead would leave no way back to the turns that this tab was showing.
 task follow_other_tabs {
   restart on @saved
 
   if @saved.turns() != @turns {
-    theirs = settled(@saved)
-    @history.record(replace(edit @attempt, theirs))
+    replace_attempt(@saved, :other_tabs_cards)
   } else if @saved.turned_back != @attempt.turned_back {
-    @attempt = settled(Attempt { ..@attempt, turned_back: @saved.turned_back })
+    replace_attempt(Attempt { ..@attempt, turned_back: @saved.turned_back }, :other_tabs_marker)
   }
 }
 
-fn save() { notebook.write(@room.recipe, @attempt, @is_solved) }
+// Takes the attempt that a drag on a plan has made.
+pub fn commit(next: Attempt) { replace_attempt(next, :card_change) }
 
-fn settled(take next: Attempt) -> Attempt {
-  @room.puzzle.settle_marker(edit next)
-  next
-}
-
-// Every change that the player makes to the turntables comes through here, and is one step for
-// Undo.
-pub fn commit(next: Attempt) {
-  before = replace(edit @attempt, settled(next))
-  if @attempt.rows() == before.rows() { return }
-  @history.record(before)
-  save()
-  if @is_solved { sound.chime() } else { sound.click() }
-}
-
-fn change(make_change: fn(edit Attempt)) {
+fn change(cause: Cause, make_change: fn(edit Attempt)) {
   var next = copy @attempt
   make_change(edit next)
-  commit(next)
+  replace_attempt(next, cause)
 }
 
-// Moving the marker isn't a step for Undo.
-fn move_marker(make_move: fn(edit Attempt)) {
-  var next = copy @attempt
-  make_move(edit next)
-  before = replace(edit @attempt, settled(next))
-  if @attempt == before { return }
-  save()
-  sound.click()
-}
-
-pub fn shift_marker(shift: Shift) { move_marker(it => it.shift_marker(shift)) }
+pub fn shift_marker(shift: Shift) { change(:marker_move, it => it.shift_marker(shift)) }
 
 pub fn choose(id: Int?) { @attempt.chosen = id }
 
@@ -114,25 +120,26 @@ pub fn toggle_backward() {
 
 pub fn cut_in_middle() {
   circle = Circle { column: 8, row: 6, radius: 3 }
-  change(it => it.add(Turn { circle, steps: 0 }, side: @working_side))
+  change(:card_change, it => it.add(Turn { circle, steps: 0 }, side: @working_side))
 }
 
 pub fn can_nudge(nudge: Nudge) -> Bool { @attempt.chosen_nudged(nudge) is not none }
 
 pub fn nudge_chosen(nudge: Nudge) {
   turn = @attempt.chosen_nudged(nudge) else return
-  change(it => it.set_chosen_turn(turn))
+  change(:card_change, it => it.set_chosen_turn(turn))
 }
 
-pub fn remove_chosen() { change(it => it.remove_chosen()) }
+pub fn remove_chosen() { change(:card_change, it => it.remove_chosen()) }
 
 pub fn reorder(move: sortable.Move<Int?>) {
   var rows = @attempt.rows()
   move.apply(edit rows, row => row.id())
-  if move.id is none { move_marker(it => it.arrange(rows)) } else { change(it => it.arrange(rows)) }
+  is_marker = move.id == Row.marker.id()
+  change(if is_marker { :marker_move } else { :card_change }, it => it.arrange(rows))
 }
 
-pub fn start_over() { commit(Attempt {}) }
+pub fn start_over() { replace_attempt(Attempt {}, :card_change) }
 
 // Goes to the Guest Room that the cards make, or fails with the reason and changes nothing. If that
 // very room has been played before, Undo brings its cards back.
@@ -146,10 +153,12 @@ pub fn open_guest_room() {
   start_over()
 }
 
-pub fn go_back() {
-  if @history.undo(edit @attempt) { save() }
+pub fn undo() {
+  var earlier = copy @attempt
+  if @history.undo(edit earlier) { replace_attempt(earlier, :undo_or_redo) }
 }
 
-pub fn go_forward() {
-  if @history.redo(edit @attempt) { save() }
+pub fn redo() {
+  var later = copy @attempt
+  if @history.redo(edit later) { replace_attempt(later, :undo_or_redo) }
 }

@@ -93,8 +93,8 @@ fn run(action: Action) {
     :choose_next => game.choose_next()
     :remove => game.remove_chosen()
     :let_go => if pointing.drag is none { game.choose(none) } else { pointing.drop_drag() }
-    :undo => game.go_back()
-    :redo => game.go_forward()
+    :undo => game.undo()
+    :redo => game.redo()
     :hint => aids.ask_for_hint()
     :differences => aids.toggle_differences()
     :pull => animation.pull_candlestick()

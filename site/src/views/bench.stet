@@ -152,10 +152,10 @@ pub view AidButtons() {
 }
 
 pub view HistoryButtons() {
-  <button class="ghost small" disabled={not game.history.can_undo()} on.click={game.go_back()}>
+  <button class="ghost small" disabled={not game.history.can_undo()} on.click={game.undo()}>
     <Icon name={icons.undo_2}/>"Undo"
   </button>
-  <button class="ghost small" disabled={not game.history.can_redo()} on.click={game.go_forward()}>
+  <button class="ghost small" disabled={not game.history.can_redo()} on.click={game.redo()}>
     <Icon name={icons.redo_2}/>"Redo"
   </button>
   <button class="ghost small" disabled={game.attempt.cuts.is_empty()} on.click={game.start_over()}>
