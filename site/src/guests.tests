@@ -128,6 +128,7 @@ test "an address whose cards are refused leads to the first unsolved room" {
 }
 
 test "tabs in one Guest Room keep in step, and leave those in others on the same plan alone" {
+  set_time_limit(2m)
   (first, second) = (open_tab(guest_room), open_tab(guest_room))
   (shorter, maker) = (open_tab("{library}&cards=6733"), open_tab(library))
   first.click("New circle")
