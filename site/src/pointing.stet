@@ -2,7 +2,7 @@
 import ./aids
 import ./game
 import ./rules/attempts { Attempt, Side }
-import ./rules/gestures { Drag, Grip, Spot, grip_at }
+import ./rules/gestures { Drag, Grip, Spot, chosen_by_tap, grip_at }
 import ./sound
 
 // A press is dropped if the attempt changes beneath it, as by Undo.
@@ -56,7 +56,12 @@ pub fn lift(pointer: Int) {
   if @press?.pointer != pointer { return }
   finished = copy @drag
   @press = none
-  if finished is some(done) { game.commit(done.outcome(game.attempt, game.working_side)) }
+  done = finished else return
+  if done.is_tap {
+    game.choose(chosen_by_tap(done.side, done.from, game.attempt))
+  } else {
+    game.commit(done.outcome(game.attempt, game.working_side))
+  }
 }
 
 pub fn cancel(pointer: Int) {

@@ -187,6 +187,15 @@ test "a tap 3 inches from the chosen rim is on it, one 4 inches away isn't, and 
   expect listed(tab) == cards + ["3 E5, radius 2 not turned"]
 }
 
+test "a tap on bare floor lets go of the chosen card, and is no step for Undo" {
+  tab = open_still()
+  tab.click("New circle")
+  drag(tab, your_room(), (14.0, 9.0), (14.0, 9.0))
+  expect chosen(tab) == [] and listed(tab) == ["1 H6, radius 3 not turned"]
+  tab.click("Undo")
+  expect listed(tab) == []
+}
+
 test "a tap on a chalked peg, inside a chosen circle that's not turned yet, leaves that chosen" {
   tab = open_still()
   make_turns(tab, [turn_at(7, 3, 2, 1), turn_at(8, 4, 3, 0)])

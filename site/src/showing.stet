@@ -50,7 +50,7 @@ fn turning_back() -> List<Swing> {
 
 fn markings_on(side: Side) -> List<Marking> { chalk() + tools(side) + aim() }
 
-// The chosen turntable comes last, so that nothing covers its handle or its pin. If it's on the
+// The chosen turntable comes last, so that nothing covers its handle or its number. If it's on the
 // other plan, it's only outlined.
 fn tools(side: Side) -> List<Marking> {
   var others = List<Marking>(), chosen = List<Marking>()

@@ -1,19 +1,25 @@
-// What a press and a drag on a plan mean. A drag never changes the attempt that it's given. It only
+// What a tap and a drag on a plan mean. A drag never changes the attempt that it's given. It only
 // says what the attempt would become, so one that's interrupted leaves nothing to clean up.
 import math { tau }
 import ./attempts { Attempt, Cut, Side, largest_radius }
 import ./geometry { steps_around }
 import ./turntable { Circle, Turn, columns, rows }
 
-// All of these are in feet.
+// All of these are in feet. A press that never strays further than this is a tap.
 const tap_reach = 0.25
-const pin_reach = 0.5
-const handle_reach = 0.8
-const rim_reach = 0.28
 
-// This much on either side of a rim is the rim itself, so that rounding doesn't decide whether a
-// peg that's on it is inside.
-const rim_line = 0.5 / 12.0
+// How near to their middles a press has to be.
+const number_reach = 0.5
+const handle_reach = 0.8
+
+// A drag cuts once it's this far from its peg.
+const least_cut_reach = 0.75
+
+// A rim has two widths, each measured to either side of it. A tap is aimed at the rim, so it gets
+// room for a miss. A drag from the rim is aimed at a peg, so it needs only enough that rounding
+// doesn't decide whether a peg that's on the rim is inside.
+const rim_for_taps = 0.28
+const rim_for_drags = 0.5 / 12.0
 
 // A place on the plan, in feet.
 pub data Spot { x: F64, y: F64 }
@@ -72,15 +78,31 @@ pub fn grip_at(side: Side, spot: Spot, attempt: Attempt, chalked: Circle?) -> Gr
   chosen = attempt.chosen_cut() else return :cutting
   if attempt.side_of(chosen) != side { return :cutting }
   turn = side.facing(chosen.turn)
-  if spot.distance_to(center_of(turn.circle)) < pin_reach { return :moving(turn) }
+  if spot.distance_to(center_of(turn.circle)) < number_reach { return :moving(turn) }
   if spot.is_on_handle(turn) { return :turning(turn) }
   if chalked is some(circle) and spot.nearest_peg() == (circle.column, circle.row) {
     return :cutting
   }
 
   // A circle that has just been cut is waiting to be turned, so anywhere inside it will do.
-  if turn.steps == 0 and spot.past_rim_of(turn.circle) < -rim_line { return :turning(turn) }
+  if turn.steps == 0 and spot.past_rim_of(turn.circle) < -rim_for_drags { return :turning(turn) }
   :cutting
+}
+
+// The id of the turntable that's chosen after a tap. The chosen one stays so if the tap is on its
+// rim, or wherever it could be gripped. Chalk only matters to a drag.
+pub fn chosen_by_tap(side: Side, spot: Spot, attempt: Attempt) -> Int? {
+  is_on_chosen_rim = attempt.cuts_on(side)
+    .any(cut => cut.id == attempt.chosen and spot.past_rim_of(cut.turn.circle).abs() < rim_for_taps)
+  if is_on_chosen_rim or grip_at(side, spot, attempt, none) != :cutting { return attempt.chosen }
+
+  // Of the turntables at the spot, this plan's come first, and then the nearest center wins.
+  under = attempt.cuts.filter(cut => spot.past_rim_of(cut.turn.circle) < rim_for_taps)
+  best = under.min_by(cut => {
+    (attempt.side_of(cut) != side, spot.distance_to(center_of(cut.turn.circle)).ordered_bits())
+  })
+
+  best?.id
 }
 
 pub data Drag { side: Side, grip: Grip, from: Spot, to: Spot, is_tap: Bool = true }
@@ -90,21 +112,12 @@ pub fn Drag.follow(edit self, spot: Spot) {
   if spot.distance_to(@from) > tap_reach { @is_tap = false }
 }
 
-// What the attempt becomes if the pointer is lifted now. A new circle goes on `working_side`,
-// whichever plan it's traced on.
+// What a drag that's more than a tap makes of the attempt, if the pointer is lifted now. A new
+// circle goes on `working_side`, whichever plan it's traced on.
 pub fn Drag.outcome(self, take attempt: Attempt, working_side: Side) -> Attempt {
   // No card changes but the chosen one, and that only if it's gripped.
   claim every cut in old attempt.cuts {
     result.cuts.has(cut) or (@grip != :cutting and cut.id == old attempt.chosen)
-  }
-
-  if @is_tap {
-    if @grip == :cutting and not @is_on_chosen(attempt) {
-      tapped = cut_under(@from, attempt.cuts_on(@side)) else cut_under(@from, attempt.cuts)
-      attempt.chosen = tapped?.id
-    }
-
-    return attempt
   }
 
   match @grip {
@@ -125,13 +138,6 @@ pub fn Drag.outcome(self, take attempt: Attempt, working_side: Side) -> Attempt 
   attempt
 }
 
-// A tap on the chosen turntable's rim, or inside one that's not turned yet, leaves it chosen.
-fn Drag.is_on_chosen(self, attempt: Attempt) -> Bool {
-  chosen = attempt.cuts_on(@side).first_where(cut => cut.id == attempt.chosen) else return false
-  past_rim = @from.past_rim_of(chosen.turn.circle)
-  past_rim.abs() < rim_reach or (chosen.turn.steps == 0 and past_rim < 0.0)
-}
-
 // How far past its nearest step the turn is being held, going by the way that it's made.
 pub fn Drag.slack(self) -> F64 {
   if @is_tap { return 0.0 }
@@ -148,13 +154,6 @@ fn Drag.sweep(self, turn: Turn) -> F64 {
 fn Drag.new_circle(self) -> Circle? {
   (column, row) = @from.nearest_peg()
   reach = @to.distance_to(Spot { x: F64(column), y: F64(row) })
-  if reach < 0.75 { return none }
+  if reach < least_cut_reach { return none }
   Circle { column, row, radius: reach.round().to_int_clamped(1, largest_radius(column, row)) }
-}
-
-// Of the turntables at a spot, the one whose center is nearest.
-fn cut_under(spot: Spot, cuts: [Cut]) -> Cut? {
-  cuts
-    .filter(cut => spot.past_rim_of(cut.turn.circle) < rim_reach)
-    .min_by(cut => spot.distance_to(center_of(cut.turn.circle)).ordered_bits())
 }

@@ -10,7 +10,12 @@ fn dragged(
   start = Spot { x: from.0, y: from.1 }
   var drag = Drag { side, grip: grip_at(side, start, attempt, chalked), from: start, to: start }
   drag.follow(Spot { x: to.0, y: to.1 })
+  expect not drag.is_tap
   drag.outcome(attempt, :yours)
+}
+
+fn tapped(attempt: Attempt, x: F64, y: F64, side: Side = :yours) -> Int? {
+  chosen_by_tap(side, Spot { x, y }, attempt)
 }
 
 type Effect = cuts | turns | moves
@@ -95,21 +100,21 @@ test "a peg on the rim cuts, though the press is a pixel inside a circle that's 
     == [turn_at(5, 5, 3, 0), turn_at(8, 5, 2, 0)]
 }
 
-test "the pin moves a turntable, but not out of the house" {
+test "the number moves a turntable, but not out of the house" {
   attempt = Attempt.of([turn_at(5, 5, 3, 4)])
   expect dragged(attempt, (5.0, 5.0), (40.0, -3.0)).turns() == [turn_at(13, 3, 3, 4)]
 }
 
 test "a tap chooses the turntable whose center is nearest, or none" {
   attempt = Attempt.of([turn_at(5, 5, 3, 4), turn_at(8, 5, 3, 4)])
-  expect dragged(attempt, (6.0, 5.0), (6.0, 5.1)).chosen == attempt.cuts[0].id
-  expect dragged(attempt, (14.0, 9.0), (14.0, 9.0)) == Attempt { cuts: attempt.cuts }
+  expect tapped(attempt, 6, 5) == attempt.cuts[0].id
+  expect tapped(attempt, 14, 9) is none
 }
 
 test "a tap on the chosen turntable's rim, or inside one that's not turned, leaves it chosen" {
   (steps, x) = each((4, 5.0), (0, 5.0), (0, 6.0))
   attempt = Attempt.of([turn_at(5, 5, 3, 4), turn_at(8, 5, 3, steps)])
-  expect dragged(attempt, (x, 5.0), (x, 5.0), chalked: turn_at(6, 5, 2, 0).circle) == attempt
+  expect tapped(attempt, x, 5) == attempt.chosen
 }
 
 // Made as a quarter turn counterclockwise, it's turned back with its handle to the east.
@@ -132,7 +137,7 @@ test "a floor that's held between two steps stays under the pointer, on either p
 test "a tap chooses a turntable of its own plan before one of the other's" {
   turns = [turn_at(5, 5, 2, 4), turn_at(5, 5, 2, 1), turn_at(12, 5, 2, 1), turn_at(9, 9, 1, 1)]
   attempt = Attempt.of(turns, turned_back: 3)
-  expect dragged(attempt, (5.0, 5.0), (5.0, 5.0)).chosen == attempt.cuts[0].id
-  expect dragged(attempt, (5.0, 5.0), (5.0, 5.0), side: :owners).chosen == attempt.cuts[1].id
-  expect dragged(attempt, (12.0, 5.0), (12.0, 5.0)).chosen == attempt.cuts[2].id
+  expect tapped(attempt, 5, 5) == attempt.cuts[0].id
+  expect tapped(attempt, 5, 5, side: :owners) == attempt.cuts[1].id
+  expect tapped(attempt, 12, 5) == attempt.cuts[2].id
 }
