@@ -2,6 +2,7 @@
 import router
 import extra/sortable
 import extra/undo { History }
+import ./addresses
 import ./house
 import ./making/maker { Recipe, Room }
 import ./notebook
@@ -10,7 +11,7 @@ import ./rules/turntable { Circle, Turn }
 import ./sound
 
 live addressed =
-  house.recipe_from(router.query("turns"), router.query("seed"), cards: router.query("cards"))
+  addresses.recipe_from(router.query("turns"), router.query("seed"), cards: router.query("cards"))
 
 pub var room = addressed_room() else maker.make(default_recipe())
 pub var attempt = settled(notebook.attempt_in(@room.recipe))
@@ -82,7 +83,7 @@ task follow_address {
   } else {
     recipe = default_recipe()
     if recipe != @room.recipe { enter(maker.make(recipe)) }
-    router.replace(house.address_of(recipe))
+    router.replace(addresses.address_of(recipe))
   }
 }
 
@@ -147,7 +148,7 @@ pub fn open_guest_room() {
   guest = @room.guest_room(@turns)
   if guest.recipe != @room.recipe {
     enter(guest)
-    router.push(house.address_of(@room.recipe))
+    router.push(addresses.address_of(@room.recipe))
   }
 
   start_over()

@@ -2,6 +2,8 @@
 // one of these tests fails, the change has put another room at an address that's already in use.
 import codec
 import sha256 { Sha256 }
+import ./addresses { address_of }
+import ./making/maker { TurnCount }
 import ./rules/samples { turn_at }
 import ./rules/turntable { Turn }
 
@@ -79,33 +81,4 @@ test "sixty commissioned rooms are as they were" {
   recipes =
     List.filled_by(60, index => Recipe { turn_count: index % 6 + 1, seed: u32(2000 + index) })
   expect fingerprint(recipes) == "d676f025bbdb"
-}
-
-test "a Guest Room's address has four digits for each card" {
-  recipe = Recipe { turn_count: 2, seed: 5, cards: [turn_at(6, 7, 3, 3), turn_at(15, 10, 1, 11)] }
-  expect "{address_of(recipe)}" == "?turns=2&seed=5&cards=6733fa1b"
-  expect recipe_from("2", "5", cards: "6733fa1b") == recipe
-}
-
-test "only whole cards in lowercase digits are read, and their circles have to fit" {
-  code = each(
-    "",
-    "673",
-    "67",
-    "673367",
-    "673c",
-    "67zz",
-    "A64a",
-    "a64A",
-    "+733",
-    " 6733",
-    "67é",
-    "1133",
-    "6703",
-    "8663",
-    "0713",
-    "6b13",
-    "67331133",
-  )
-  expect recipe_from("2", "5", cards: code) is none
 }

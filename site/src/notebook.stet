@@ -1,6 +1,7 @@
 // What the browser remembers of each room.
 import json { Json }
 import storage
+import ./addresses
 import ./house
 import ./making/maker { Recipe }
 import ./rules/attempts { Attempt, most_cuts }
@@ -37,7 +38,7 @@ fn salvage(text: Str) -> Notebook? {
 
 fn key_of(recipe: Recipe) -> Text {
   if not recipe.is_guest_room() { return "{recipe.turn_count}-{recipe.seed}" }
-  "{recipe.turn_count}-{recipe.seed}-{house.code_of(recipe.cards)}"
+  "{recipe.turn_count}-{recipe.seed}-{addresses.code_of(recipe.cards)}"
 }
 
 // No two rooms share an entry.

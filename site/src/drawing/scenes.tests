@@ -1,6 +1,7 @@
 // Compares all of each canvas with the plan that the rules judge. The light is worked out afresh
 // here, so that the colors can be held closely enough to tell one flagstone from the next.
 import test_tabs { BrowserTab, TestColor, wait }
+import ../addresses
 import ../art/layers { Layer }
 import ../art/shapes { Thing, around, radians }
 import ../helpers {
@@ -146,7 +147,7 @@ fn expect_to_show(
 }
 
 fn open_room(recipe: Recipe) -> (BrowserTab, Room) {
-  (open_still("/{house.address_of(recipe)}"), maker.make(recipe))
+  (open_still("/{addresses.address_of(recipe)}"), maker.make(recipe))
 }
 
 test "both plans show what the rules judge, in the passage as in the parlor" {
@@ -203,9 +204,9 @@ test "a Guest Room shows its room's first plan, and what the cards make of that,
   set_time_limit(2m)
   (turns, seed, cards) =
     each(("2", "5", "6733a64a"), ("1", "0", "44338436c439c7328745473b"), ("2", "5", "5334933a"))
-  recipe = house.recipe_from(turns, seed, cards: cards) else panic("that isn't an address")
+  recipe = addresses.recipe_from(turns, seed, cards: cards) else panic("that isn't an address")
   room = maker.make(Recipe { ..recipe, cards: [] }).guest_room(recipe.cards)
-  tab = open_still("/{house.address_of(recipe)}")
+  tab = open_still("/{addresses.address_of(recipe)}")
   expect_to_show(tab, room, [], :day)
 
   // One middle lands a tenth of an inch inside J6's rim, with an armchair's outlines on its other

@@ -1,5 +1,6 @@
 import random
 import test_tabs { BrowserTab, css, wait }
+import ../addresses
 import ../helpers {
   Pointer, cut_circle, library, likeness, lineup, listed, night_plan, open_still, press_all,
   store_turns, turn_back, your_room,
@@ -151,7 +152,7 @@ test "whichever button solves a room, in whatever window, nothing that works tak
   (place, pointer) = each((0, Pointer.mouse), (4, Pointer.finger), (8, Pointer.mouse))
   recipe = house.chambers[place].recipe
   answer = maker.make(recipe).puzzle.answer
-  tab = open_still("/{house.address_of(recipe)}", pointer: pointer)
+  tab = open_still("/{addresses.address_of(recipe)}", pointer: pointer)
   var rng = random.new(place)
   for (width, height) in windows {
     tab.resize(width, height)
@@ -191,7 +192,7 @@ test "nothing that works takes the place of a button that solves a room with car
   (place, pointer) = each((2, Pointer.finger), (8, Pointer.mouse))
   recipe = house.chambers[place].recipe
   answer = maker.make(recipe).puzzle.answer
-  tab = open_still("/{house.address_of(recipe)}", pointer: pointer)
+  tab = open_still("/{addresses.address_of(recipe)}", pointer: pointer)
   var rng = random.new(place)
   for (width, height) in windows {
     tab.resize(width, height)

@@ -3,6 +3,7 @@ import icons { Icon }
 import router
 import widgets/menus
 import widgets/toasts
+import ../addresses
 import ../game
 import ../house
 import ../making/maker { Recipe, TurnCount, most_turns }
@@ -10,7 +11,7 @@ import ../notebook
 import ../words
 
 fn commission(turn_count: TurnCount) {
-  router.push(house.address_of(Recipe { turn_count, seed: u32(1000 + Random.below(999_000)) }))
+  router.push(addresses.address_of(Recipe { turn_count, seed: u32(1000 + Random.below(999_000)) }))
 }
 
 // A toast that has a button goes when its action is stopped, so only the latest reason shows.
@@ -34,7 +35,7 @@ pub view RoomLinks() {
     for chamber in house.chambers key chamber.numeral {
       is_solved = notebook.was_solved(chamber.recipe)
       <a
-        href={house.address_of(chamber.recipe)}
+        href={addresses.address_of(chamber.recipe)}
         class.solved={is_solved}
         aria-label="{chamber.numeral}, {chamber.name}{if is_solved { ", solved" } else { "" }}"
         aria-current={if chamber.recipe == game.room.recipe { "page" }}
@@ -71,7 +72,7 @@ pub view RoomHeading() {
 
 pub view WayOnward() {
   if house.after(game.room.recipe) is some(next) {
-    <a class="button primary" href={house.address_of(next)}>
+    <a class="button primary" href={addresses.address_of(next)}>
       "On to {house.chamber_of(next).name}"<Icon name={icons.arrow_right}/>
     </a>
   } else {
