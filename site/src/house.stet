@@ -1,6 +1,7 @@
 // The rooms of the house, from the easiest to the hardest.
 import ./making/maker { Recipe }
 
+// One of the house's own nine rooms.
 pub data Chamber { numeral: Text, name: Text, recipe: Recipe, note: Text }
 
 pub const chambers: List<Chamber> = [
@@ -60,28 +61,26 @@ pub const chambers: List<Chamber> = [
   },
 ]
 
-// A recipe that isn't one of the house's own is a Guest Room, or one that the player has
+// What the page says above any room's plans.
+pub data Heading { name: Text, note: Text }
+
+// A room that isn't one of the house's own is a Guest Room, or one that the player has
 // commissioned.
-pub fn chamber_of(recipe: Recipe) -> Chamber {
+pub fn heading_of(recipe: Recipe) -> Heading {
+  if chambers.first_where(it => it.recipe == recipe) is some(chamber) {
+    return Heading { name: chamber.name, note: chamber.note }
+  }
+
+  sharing = "Send a friend this page's address, and they shall have the same room."
   if recipe.is_guest_room() {
-    return Chamber {
-      numeral: "",
-      name: "The Guest Room",
-      recipe,
-      note: "Set by a guest. Send a friend this page's address, and they shall have the same room.",
-    }
-  }
-
-  chambers.first_where(it => it.recipe == recipe) else Chamber {
-    numeral: "",
-    name: "Commission No. {recipe.seed}",
-    recipe,
-    note: "Fresh from the maker. Send a friend this page's address, and they shall have the same room.",
+    Heading { name: "The Guest Room", note: "Set by a guest. {sharing}" }
+  } else {
+    Heading { name: "Commission No. {recipe.seed}", note: "Fresh from the maker. {sharing}" }
   }
 }
 
-pub fn after(recipe: Recipe) -> Recipe? {
-  chambers.get(try chambers.find_where(it => it.recipe == recipe) + 1)?.recipe
+pub fn after(recipe: Recipe) -> Chamber? {
+  chambers.get(try chambers.find_where(it => it.recipe == recipe) + 1)
 }
 
-expect after(chambers[0].recipe) == chambers[1].recipe and after(chambers[8].recipe) is none
+expect after(chambers[0].recipe) == chambers[1] and after(chambers[8].recipe) is none

@@ -82,3 +82,11 @@ test "sixty commissioned rooms are as they were" {
     List.filled_by(60, index => Recipe { turn_count: index % 6 + 1, seed: u32(2000 + index) })
   expect fingerprint(recipes) == "d676f025bbdb"
 }
+
+test "a room that isn't in the house has a heading too" {
+  sharing = "Send a friend this page's address, and they shall have the same room."
+  expect heading_of(Recipe { turn_count: 2, seed: 1524 })
+    == Heading { name: "Commission No. 1524", note: "Fresh from the maker. {sharing}" }
+  expect heading_of(Recipe { ..recipe_of("III"), cards: [turn_at(6, 7, 3, 3)] })
+    == Heading { name: "The Guest Room", note: "Set by a guest. {sharing}" }
+}

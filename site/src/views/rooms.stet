@@ -61,19 +61,19 @@ pub view CommissionMenu() {
 }
 
 pub view RoomHeading() {
-  live chamber = house.chamber_of(game.room.recipe)
+  live heading = house.heading_of(game.room.recipe)
 
-  <title>"{@chamber.name} · The Swiveling Room"</title>
+  <title>"{@heading.name} · The Swiveling Room"</title>
   <hgroup class="room-heading">
-    <h2>{@chamber.name}</h2>
-    <p>"“{@chamber.note}”"</p>
+    <h2>{@heading.name}</h2>
+    <p>"“{@heading.note}”"</p>
   </hgroup>
 }
 
 pub view WayOnward() {
   if house.after(game.room.recipe) is some(next) {
-    <a class="button primary" href={addresses.address_of(next)}>
-      "On to {house.chamber_of(next).name}"<Icon name={icons.arrow_right}/>
+    <a class="button primary" href={addresses.address_of(next.recipe)}>
+      "On to {next.name}"<Icon name={icons.arrow_right}/>
     </a>
   } else {
     <button class="primary" on.click={commission(game.room.puzzle.answer.size)}>
