@@ -28,7 +28,7 @@ pub fn Layer.color_at(self, x: F64, y: F64) -> Color {
   @paving.color_at(x, y)
 }
 
-// The things that move or glow.
-pub fn Layer.machines(self) -> List<Thing> {
+// In a workshop, these are its machines and its lanterns.
+pub fn Layer.moving_or_glowing(self) -> List<Thing> {
   @things.filter(thing => thing.figure.marks.any(mark => mark.life != :still))
 }

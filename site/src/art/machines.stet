@@ -14,6 +14,7 @@ pub fn small() -> List<Figure> {
   [drafting_table(), cauldron(), batteries(), dynamo(), anvil()]
 }
 
+// A lantern isn't one, and nor is a crate, a barrel or a pipe.
 pub fn is_machine(figure: Figure) -> Bool { large().has(figure) or small().has(figure) }
 
 fn workbench() -> Figure {

@@ -19,26 +19,27 @@ pub fn draw_shadows(pen: Pen, darkness: F64) {
   pen.global_composite_operation = :source_over
 }
 
-// Draws the machines again, lit and moving, over their own pictures. `power` goes from 0 to 1.
-pub fn draw_running(pen: Pen, machines: [Thing], power: F64, seconds: F64) {
+// Draws machines and lanterns again, lit and moving, over their own pictures. `power` goes from 0
+// to 1.
+pub fn draw_running(pen: Pen, things: [Thing], power: F64, seconds: F64) {
   pen.save()
   pen.global_alpha = power
   pen.global_composite_operation = :lighter
-  for machine in machines { draw_glows(pen, machine, 15, seconds) }
+  for thing in things { draw_glows(pen, thing, 15, seconds) }
   pen.global_composite_operation = :source_over
-  for machine in machines { draw_thing(pen, machine, seconds: seconds) }
+  for thing in things { draw_thing(pen, thing, seconds: seconds) }
   pen.global_composite_operation = :lighter
-  for machine in machines { draw_glows(pen, machine, 5, seconds) }
+  for thing in things { draw_glows(pen, thing, 5, seconds) }
   pen.restore()
 }
 
-fn draw_glows(pen: Pen, machine: Thing, reach: F64, seconds: F64) {
+fn draw_glows(pen: Pen, thing: Thing, reach: F64, seconds: F64) {
   pen.save()
-  pen.translate(machine.x, machine.y)
-  pen.rotate(radians(F64(machine.steps)))
-  for index, mark in machine.figure.marks {
+  pen.translate(thing.x, thing.y)
+  pen.rotate(radians(F64(thing.steps)))
+  for index, mark in thing.figure.marks {
     if mark.life != :glows { continue }
-    radius = reach * (1.0 + 0.14 * (seconds * 4.0 + F64(index) + machine.x).sin())
+    radius = reach * (1.0 + 0.14 * (seconds * 4.0 + F64(index) + thing.x).sin())
     glow = pen.create_radial_gradient(mark.x, mark.y, 0, mark.x, mark.y, radius)
     glow.add_color_stop(0, css(mark.color, opacity: 0.3))
     glow.add_color_stop(1, css(mark.color, opacity: 0))

@@ -40,7 +40,7 @@ pub fn draw(pen: Pen, edit easel: Easel, room: Room, scene: Scene, shown_width: 
   pen.draw_image(easel.picture(room, scene.side, scene.swings), 0, 0, plan_width, plan_height)
   lighting.draw_shadows(pen, scene.darkness)
   if scene.power > 0.0 {
-    lighting.draw_running(pen, room.workshop.machines(), scene.power, scene.seconds)
+    lighting.draw_running(pen, room.workshop.moving_or_glowing(), scene.power, scene.seconds)
   }
 
   if scene.has_pegs { draw_pegs(pen) }

@@ -54,9 +54,9 @@ fn is_beside_thing(layer: Layer, x: F64, y: F64) -> Bool {
   })
 }
 
-// The passage is in shadow, and the night is blue. A running machine is lit, wherever it is.
-fn lit(color: Color, at: Point, hour: Hour, machines: [Thing]) -> List<F64> {
-  if machines.any(it => it.color_at(at.x(), at.y()) is not none) { return channels(color) }
+// The passage is in shadow, and the night is blue. Whatever is running is lit, wherever it is.
+fn lit(color: Color, at: Point, hour: Hour, running: [Thing]) -> List<F64> {
+  if running.any(it => it.color_at(at.x(), at.y()) is not none) { return channels(color) }
   shadow = if parlor.has(at) { 0.0 } else if hour == :day { 0.42 } else { 0.18 }
   tint = channels(Color(if hour == :day { 0xffffff } else { 0xacbaf0 }))
   List.filled_by(3, it => {
@@ -67,9 +67,9 @@ fn lit(color: Color, at: Point, hour: Hour, machines: [Thing]) -> List<F64> {
 
 data Lamp { x: F64, y: F64, color: Color }
 
-fn lamps_of(machine: Thing) -> List<Lamp> {
-  machine.figure.marks.filter(mark => mark.life == :glows).map(mark => {
-    (x, y) = place_of(machine, mark.x, mark.y)
+fn lamps_of(thing: Thing) -> List<Lamp> {
+  thing.figure.marks.filter(mark => mark.life == :glows).map(mark => {
+    (x, y) = place_of(thing, mark.x, mark.y)
     Lamp { x, y, color: mark.color }
   })
 }
@@ -109,8 +109,8 @@ fn expect_to_show(
   (left, top) = pixels(tab, canvas, 0, 0)
   scale = pixels(tab, canvas, 1, 0).0 - left
   is_unlit = hour == :day or not past.is_empty() or room.recipe.is_guest_room()
-  machines = if is_unlit { [] } else { room.workshop.machines() }
-  lamps = machines.flat_map(lamps_of)
+  running = if is_unlit { [] } else { room.workshop.moving_or_glowing() }
+  lamps = running.flat_map(lamps_of)
   var in_parlor = 0, in_passage = 0, wrong = List<Text>()
   for cell in 0..cell_count {
     middle = middle_of(cell)
@@ -119,7 +119,7 @@ fn expect_to_show(
     if not is_unmarked(x, y, if hour == :day { turns } else { past }) { continue }
 
     (across, down) = (left + x * scale, top + y * scale)
-    (color, added) = (lit(room.puzzle.day.cells[cell], at, hour, machines), glow(at, lamps))
+    (color, added) = (lit(room.puzzle.day.cells[cell], at, hour, running), glow(at, lamps))
     brightest = List.filled_by(3, it => color[it] + added[it])
     if not is_between(tab.color_at(canvas, across, down), color, brightest) {
       layer = if parlor.has(middle) { room.parlor } else { room.workshop }

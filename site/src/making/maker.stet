@@ -75,7 +75,7 @@ pub fn make(recipe: Recipe) -> Room {
     puzzle = Puzzle.checked(day, turns) catch _ { continue }
 
     // Two things have to move or glow, and they can't both be lanterns.
-    if by_night.machines().size < 2 { continue }
+    if by_night.moving_or_glowing().size < 2 { continue }
     if not by_night.things.any(thing => machines.is_machine(thing.figure)) { continue }
     if turns.size > 1 and not order_matters(puzzle) { continue }
     return Room { recipe, puzzle, parlor: by_day, workshop: by_night, makers_turns: turns }

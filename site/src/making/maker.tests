@@ -27,13 +27,13 @@ fn footprint(thing: Thing) -> List<Point> {
     .filter(point => thing.color_at(point.x(), point.y()) is not none)
 }
 
-test "the machines stand in the room after dark, and are wholly behind the walls by day" {
+test "machines and lanterns stand in the room after dark, and are wholly behind the walls by day" {
   room = make(Recipe { turn_count: each(1..=most_turns), seed: each(0, 1, 2) })
   way_back = reversed(room.puzzle.answer)
-  expect not room.workshop.machines().is_empty()
-  for machine in room.workshop.machines() {
-    expect footprint(machine).any(parlor.has)
-    expect not footprint(machine).any(point => parlor.has(carry(way_back, point)))
+  expect not room.workshop.moving_or_glowing().is_empty()
+  for thing in room.workshop.moving_or_glowing() {
+    expect footprint(thing).any(parlor.has)
+    expect not footprint(thing).any(point => parlor.has(carry(way_back, point)))
   }
 }
 
@@ -41,7 +41,7 @@ test "the machines stand in the room after dark, and are wholly behind the walls
 test "a workshop has more in it than lanterns" {
   (turn_count, seed) = each((2, 2786), (3, 9525), (4, 19_072))
   room = make(Recipe { turn_count, seed: u32(seed) })
-  expect room.workshop.machines().any(thing => thing.figure != machines.lantern())
+  expect room.workshop.moving_or_glowing().any(thing => thing.figure != machines.lantern())
 }
 
 test "in a room of several turns, their order always matters" {
