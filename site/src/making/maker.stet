@@ -5,11 +5,12 @@ import ../art/machines
 import ../rules/attempts { Attempt }
 import ../rules/colors { Color }
 import ../rules/geometry { Point }
+import ../rules/overlaps { overlap, reaches_into }
 import ../rules/plans { Plan }
 import ../rules/puzzles { Flaw, Puzzle, turn_shows }
 import ../rules/turntable { Turn, carry }
 import ./parlor
-import ./sketching { overlap, reaches_into }
+import ./sketching
 import ./workshop
 
 pub const most_turns = 6

@@ -2,6 +2,7 @@
 // about until they bring a good stretch of the hidden passage into the room.
 import random { Rng }
 import ../rules/geometry { Point }
+import ../rules/overlaps { is_nearer_than, overlap, reaches_into, squared_distance }
 import ../rules/turntable { Circle, Turn, carry, columns, foot, reversed, rows }
 import ./parlor
 
@@ -65,29 +66,6 @@ pub spec fn is_well_placed(turns: [Turn], index: Int) -> Bool {
   circle = turns[index].circle
   (every earlier in 0..index { squared_distance(circle, turns[earlier].circle) >= 3 * 3 })
     and any earlier in 0..index { overlap(turns[earlier].circle, circle) }
-}
-
-// Whether two circles reach more than a foot into each other.
-pub spec fn overlap(a: Circle, b: Circle) -> Bool {
-  reach = a.radius + b.radius - 1
-  squared_distance(b, a) < reach * reach
-}
-
-pub fn reaches_into(later: Circle, earlier: Circle) -> Bool {
-  claim result == overlap(earlier, later)
-
-  is_nearer_than(later.radius + earlier.radius - 1, later, earlier)
-}
-
-// From center to center, in square feet.
-spec fn squared_distance(a: Circle, b: Circle) -> Int {
-  (a.column - b.column) * (a.column - b.column) + (a.row - b.row) * (a.row - b.row)
-}
-
-fn is_nearer_than(feet: Int, a: Circle, b: Circle) -> Bool {
-  claim result == (squared_distance(a, b) < feet * feet)
-
-  a.center().minus(b.center()).is_within(feet * foot)
 }
 
 // Scores the stone floor that these turns bring into the room. Each square foot counts, and each
