@@ -5,7 +5,8 @@ import ../rules/attempts { Side }
 import ../rules/gestures { Spot }
 import ../rules/turntable { column_name, columns, foot, rows }
 import ./brush { Pen, plan_height, plan_width, stroke, trace_circle }
-import ./floors { Easel, Swing, pixels_per_foot, pixels_per_inch }
+import ./easel
+import ./floors { Swing, pixels_per_foot, pixels_per_inch }
 import ./lighting
 import ./markings { Marking }
 
@@ -32,7 +33,7 @@ pub data Scene {
 }
 
 // `shown_width` is the canvas's width on the page, in the page's pixels.
-pub fn draw(pen: Pen, edit easel: Easel, room: Room, scene: Scene, shown_width: F64) {
+pub fn draw(pen: Pen, room: Room, scene: Scene, shown_width: F64) {
   pen.reset_transform()
   pen.scale(pixels_per_inch, pixels_per_inch)
   pen.translate(frame, frame)

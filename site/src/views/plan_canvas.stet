@@ -1,24 +1,9 @@
 import browser
-import ../drawing/floors { Easel }
+import ../drawing/easel
 import ../drawing/scenes { Scene, canvas_height, canvas_width }
 import ../game
 import ../pointing
 import ../rules/gestures { Spot }
-
-var easel = Easel()
-
-// A browser that resets its graphics gives each canvas back blank, one at a time.
-var times_wiped = 0
-
-// The floor is slow to paint, so that waits until the easel has all of its canvases again.
-task watch_easel {
-  for canvas in @easel.canvases() {
-    canvas.on_contextrestored(_ => if not @easel.is_lost() {
-      @easel.forget()
-      @times_wiped += 1
-    })
-  }
-}
 
 fn spot_of(event: PointerEvent) -> Spot {
   scenes.spot_at(event.x / event.width, event.y / event.height)
@@ -29,17 +14,15 @@ pub view PlanCanvas(scene: Scene, label: Str) {
   var shown_width = F64(canvas_width)
 
   task paint {
-    restart on @pen, @shown_width, @times_wiped, scene, game.room.recipe
+    restart on @pen, @shown_width, easel.times_restored, scene, game.room.recipe
 
-    if @pen is some(pen) {
-      scenes.draw(pen, edit @easel, game.room, scene, @shown_width)
-    }
+    if @pen is some(pen) { scenes.draw(pen, game.room, scene, @shown_width) }
   }
 
   fn mount(canvas: HTMLCanvasElement) {
     @pen = canvas.get_context("2d")
     ResizeObserver(_ => @shown_width = canvas.get_bounding_client_rect().width).observe(canvas)
-    canvas.on_contextrestored(_ => if not @easel.is_lost() { @times_wiped += 1 })
+    easel.watch_for_reset(canvas)
   }
 
   <canvas
