@@ -227,20 +227,38 @@ html:has(.below.solved) { overflow-anchor: none }
   font-style: italic;
 }
 
-/* Rows that slide aside for a drag can swing out past the window's edge. A phone would make room for
-   them, which scrolls the page. The padding is for the focus rings. */
-.turns { margin-inline: -0.4rem; padding-inline: 0.4rem; overflow-x: clip }
+/* The list of cards. All of its style is here, but for the high-contrast theme's at the foot of the file.
+
+   Its rows are all equally tall, so that moving one can't shift the places under the finger, or shorten
+   a page that's scrolled to its foot. That's what keeps the page still during a drag. */
+.turns {
+  /* From top to bottom, a card has a border, padding, a line for its circle, a line for its angle, and
+     then padding and a border again. A card that's turned back has two lines for its angle. */
+  --card-border: 1px;
+  --card-padding: 0.35rem;
+  --circle-line: 1.25;
+  --angle-line: 0.875rem;
+  --card-height: calc(
+    2 * (var(--card-border) + var(--card-padding)) + var(--circle-line) * 1rem + var(--angle-line)
+  );
+
+  /* Rows that slide aside for a drag can swing out past the window's edge. A phone would make room for
+     them, which scrolls the page. The padding is for the focus rings. */
+  margin-inline: -0.4rem;
+  padding-inline: 0.4rem;
+  overflow-x: clip;
+}
 
 .turns li {
   gap: 0;
   padding: 0 0 0 0.1rem;
-  border: 1px solid var(--edge);
+  border: var(--card-border) solid var(--edge);
   border-radius: var(--radius);
   background: #2a1b24;
 
   &:has([aria-pressed="true"]) { border-color: var(--brass); background: #3d2a22 }
   &:has(.back) { background: #1a2038 }
-  &:has(.marker) { border: 1px dashed var(--brass); background: none; color: var(--brass) }
+  &:has(.marker) { border-style: dashed; border-color: var(--brass); background: none; color: var(--brass) }
 }
 
 .marker { font-size: 0.75rem; writing-mode: vertical-rl }
@@ -250,9 +268,10 @@ button.turn {
   grid-template-columns: auto 1fr;
   align-items: center;
   gap: 0 0.35rem;
-  padding: 0.35rem 0.4rem 0.35rem 0;
+  padding-block: var(--card-padding);
+  padding-inline: 0 0.4rem;
   background: none;
-  line-height: 1.25;
+  line-height: var(--circle-line);
   text-align: start;
 
   b {
@@ -265,13 +284,17 @@ button.turn {
     text-align: center;
   }
 
-  small { color: var(--faded); font-size: 0.75rem; line-height: 0.875rem }
+  small { color: var(--faded); font-size: 0.75rem; line-height: var(--angle-line) }
   &.back small { min-height: 2lh }
 }
 
-/* Every card is as wide as the longest angle, so that neither turning one nor moving the marker starts
-   a new row and pushes the controls down. */
+/* In a wide window the rows run across and wrap, and each is given the height of the tallest card. */
 @media (width > 44rem) {
+  .turns li { min-height: var(--card-height) }
+  .turns:has(.back) li { min-height: calc(var(--card-height) + var(--angle-line)) }
+
+  /* Every card is as wide as the longest angle, so that neither turning one nor moving the marker starts
+     a new row and pushes the controls down. */
   button.turn small { width: min-content }
 
   button.turn small::after {
@@ -283,15 +306,20 @@ button.turn {
   }
 }
 
-/* The rows all have one height, so that moving one can't shift the places under the finger, or shorten
-   a page that's scrolled to its foot. A card that's turned back has a second line for its angle. */
-@media (width > 44rem) {
-  .turns li { min-height: calc(2.825rem + 2px) }
-  .turns:has(.back) li { min-height: calc(3.7rem + 2px) }
+/* In a narrow one they fill two columns, and the grid makes them equally tall. */
+@media (width <= 44rem) {
+  .turns { display: grid; grid-template-columns: repeat(2, minmax(0, 1fr)); grid-auto-rows: 1fr }
+  button.turn { flex: 1; min-width: 0; column-gap: 0.3rem; padding-inline: 0 0.2rem; font-size: 0.9rem }
+  button.turn b { width: 1.2rem; line-height: 1.2rem }
+  button.turn small { font-size: 0.7rem }
+  .marker { font-size: 0.9rem; writing-mode: horizontal-tb }
 }
 
-@media (max-width: 44rem) {
-  .turns { display: grid; grid-template-columns: repeat(2, minmax(0, 1fr)); grid-auto-rows: 1fr }
+/* In the narrowest, the angle needs the whole card's width. */
+@media (width <= 24rem) {
+  button.turn { margin-left: -0.3rem; padding-right: 0 }
+  button.turn b { grid-row: auto }
+  button.turn small { grid-column: span 2 }
 }
 
 .controls {
@@ -323,7 +351,8 @@ dialog.help {
   dl { font-size: 0.9rem }
 }
 
-@media (max-width: 44rem) {
+/* The layout changes at 44rem: here, in the list of cards above, and in candlestick.css. */
+@media (width <= 44rem) {
   .house { padding-inline: 0.6rem }
   .masthead { column-gap: 0 }
   .masthead h1 { font-size: 1.3rem }
@@ -332,10 +361,6 @@ dialog.help {
   .room-heading p, .guidance { font-size: 0.95rem }
   .below { grid-template-columns: 1fr; gap: 0.5rem }
   .bench { padding-inline: 0.5rem }
-  button.turn { flex: 1; min-width: 0; column-gap: 0.3rem; padding-inline: 0 0.2rem; font-size: 0.9rem }
-  button.turn b { width: 1.2rem; line-height: 1.2rem }
-  button.turn small { font-size: 0.7rem }
-  .marker { font-size: 0.9rem; writing-mode: horizontal-tb }
   .marker-controls { gap: 0.4rem }
   .marker-controls button { gap: 0.1rem; min-height: 2rem; padding-inline: 0.5rem }
   .marker-controls label { margin-left: 0.1rem }
@@ -345,16 +370,9 @@ dialog.help {
   .below.solved .ledger { order: 1; min-height: 0 }
 }
 
-/* The angle needs the whole card's width here. */
-@media (max-width: 24rem) {
-  button.turn { margin-left: -0.3rem; padding-right: 0 }
-  button.turn b { grid-row: auto }
-  button.turn small { grid-column: span 2 }
-}
-
 /* One plan goes above the other, and the window's height limits their width so that both fit,
    along with the marker's controls. */
-@media (max-width: 44rem) and (orientation: portrait) {
+@media (width <= 44rem) and (orientation: portrait) {
   .plans { grid-template-columns: min(100%, (100svh - 7.5rem) * 0.7) }
 
   /* The plan that's being worked on goes next to its controls. */

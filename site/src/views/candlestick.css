@@ -33,7 +33,7 @@ button:enabled.pulled .arm { rotate: 36deg }
 
 @keyframes flicker { from { rotate: -3deg } to { rotate: 3deg; scale: 0.94 1.08 } }
 
-@media (max-width: 44rem) {
+@media (width <= 44rem) {
   svg { height: 100% }
   button.candlestick { order: -1; grid-template-rows: minmax(0, 5rem) auto }
   button.candlestick:disabled { display: none }
