@@ -1,6 +1,7 @@
 import test_tabs { css, open_tab, wait }
 import ./helpers {
-  advice, click_times, color_at, library, likeness, listed, night_plan, open_still, your_room,
+  advice, click_times, color_at, library, likeness, listed, night_plan, open_still, room_name,
+  solve_first_room, your_room,
 }
 import ./rules/colors { Color }
 
@@ -16,6 +17,18 @@ test "the fire burns in the parlor by day, and has been turned away after dark" 
   behind_wall = color_at(tab, night_plan(), 6, 2.15)
   expect behind_wall.red > behind_wall.blue and behind_wall.red > 100
   expect tab.is_visible("The owner does it in 1 turn")
+}
+
+test "README.md's example solves the first room" {
+  tab = open_still()
+  expect room_name(tab) == "The Front Parlor" and likeness(tab) == "85% alike"
+  solve_first_room(tab)
+  expect listed(tab) == ["1 G3, radius 3 half a turn"] and likeness(tab) == "100% alike"
+  for said in ["Just an innocent parlor", "Solved in 1 turn!"] {
+    tab.click("Pull the candlestick")
+    wait(3s)
+    expect advice(tab).starts_with(said)
+  }
 }
 
 test "the buttons alone can solve a room" {

@@ -103,7 +103,7 @@ pub fn survey_at_rest(tab: BrowserTab, plan: Str) -> List<Color> {
   survey(tab, plan)
 }
 
-// The first room is half a turn about G3.
+// The first room is half a turn about G3. These are the drags of README.md's example.
 pub fn solve_first_room(tab: BrowserTab) {
   drag(tab, your_room(), (7.0, 3.0), (10.0, 3.0))
   drag(tab, your_room(), (7.0, 0.0), (7.0, 6.0))
