@@ -60,7 +60,7 @@ The first of these that fits says what a drag does.
 
 So the number and the handle win even on a chalked peg. To cut there, trace the circle on the other plan.
 
-A tap chooses one of that plan's circles if it can, and otherwise one of the other's. A tap on the chosen turntable's rim, or wherever it could be turned or moved, leaves it chosen.
+A tap chooses one of that plan's circles if it can, and otherwise one of the other's. A tap on the chosen turntable's rim, number or handle leaves it chosen, as does one inside it before it's turned.
 
 ### Rooms
 
@@ -89,7 +89,7 @@ Tabs in the same room keep their cards and marker in step, and Undo takes back a
 - The pegs' letters and numbers are in type of at least 10 pixels on any plan that's 272 pixels wide or more, as it is on a phone.
 - In a high-contrast theme, the chosen card, the room that you're in and "Show differences" while it's on are filled with the theme's highlight, and a solved room's link has a tick. The plans keep their own colors.
 - If the browser resets its graphics, both plans come back by themselves, and the cards, the marker and Undo's steps stay.
-- With the sound on, a change to the cards or the marker clicks, or chimes if it solves the room. Undo and Redo are silent.
+- With the sound on, your change to the cards or the marker clicks, or chimes if it solves the room. Undo and Redo are silent.
 
 ## What is proved
 
@@ -103,7 +103,7 @@ The proofs are about the rules, which see a plan as its cells.
 - **"Show differences"** finds just the cells whose colors differ between the plans on show, while a card is past the marker.
 - **The marker** moves by one card for "Earlier" and "Later", which stop at the ends and change no card or their order. A new card goes right beside it, on the side that's asked for, and removing a card leaves the others on their sides. Past it, a Turn button or key works out a card's new angle the opposite way.
 - **A drag on a plan** changes no card but the chosen one, and a drag that cuts changes none. Only a press on its handle takes hold to turn a card that's already turned, or any card from a chalked peg.
-- **Every room's turns** keep the rules under "Rooms", so the opposite order doesn't solve it, though another may. The maker gives as many turns as were asked for, and a workshop with at least one machine, not counting lanterns.
+- **The owner's turns** keep the rules of every room, which are under "Rooms". So several turns don't solve a room in the opposite order, though they may in another. The maker gives as many turns as were asked for, and a workshop with at least one machine, not counting lanterns.
 - **A Guest Room** has the first plan of the room that it's made in, the cards as the owner's turns, and what they make of that plan as its second. Cards are only refused for a reason that's true of them, and all of the above holds for any that aren't, though they may leave the machines hidden or in pieces.
 - **A friend gets the same room,** on the same version of the page. An address's turn count, seed and cards read back as they were written, and give the very room that was set, even from another Guest Room. No two rooms are saved under the same name.
 - **The candlestick** never sends the room the wrong way or past either end. It undoes the turns last first, and none swings past its own angle or past zero by more than a thousandth of a step. As each is undone, the plan is the one that the earlier turns make, and at the end it's the first plan.
